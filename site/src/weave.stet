@@ -1,0 +1,87 @@
+// A tune with a decoy after each of its notes, and how the decoys are chosen.
+import random
+import ./tune { Pitch, Tune, is_black_key }
+
+// The decoy at each position lies between the note there and the next. The last one lies between
+// the last note and the first, so that the loop has no seam to show where the tune begins.
+pub type Weave { pub readonly tune: Tune, pub readonly decoys: List<Pitch> }
+  claim @decoys.size == @tune.notes.size
+  claim every decoy in @decoys { is_in_range(decoy, @tune) }
+
+pub spec fn is_in_range(pitch: Int, tune: Tune) -> Bool {
+  (any note in tune.notes { note.pitch <= pitch })
+    and (any note in tune.notes { pitch <= note.pitch })
+}
+
+// The same tune and seed always give the same decoys, so a link has to carry only the seed.
+pub fn Weave.new(tune: Tune, seed: u16) -> Weave {
+  claim result.tune == tune
+
+  compass = Compass { lowest: tune.lowest(), highest: tune.highest(), tonic: likely_tonic(tune) }
+  var rng = random.new(seed)
+  var decoys = List<Pitch>()
+  for at, note in tune.notes {
+    gap = Gap { from: note.pitch, to: tune.pitch_after(at), last_decoy: decoys.last() }
+    decoys.push(choose_decoy(gap, compass, edit rng))
+  }
+
+  Weave { tune, decoys }
+}
+
+// The place between two neighboring notes.
+data Gap { from: Pitch, to: Pitch, last_decoy: Pitch? }
+
+// The pitches that a tune moves among: its range, and the first note of its scale.
+data Compass { lowest: Pitch, highest: Pitch, tonic: Int } where lowest <= highest
+
+fn is_in_scale(pitch: Pitch, tonic: Int) -> Bool { not is_black_key(pitch - tonic) }
+
+// Finds the major scale that has the most of the tune's notes. A minor tune shares one's pitches.
+fn likely_tonic(tune: Tune) -> Int {
+  tonics = List.filled_by(12, step => tune.lowest() + step)
+  tonics.max_by(tonic => tune.notes.count(note => is_in_scale(note.pitch, tonic)))
+    else panic("there are twelve")
+}
+
+fn choose_decoy(gap: Gap, compass: Compass, edit rng: random.Rng) -> Pitch {
+  claim compass.lowest <= result <= compass.highest
+
+  var best = compass.lowest, least_cost = Int.max_value()
+  for pitch in compass.lowest..=compass.highest {
+    cost = giveaway(pitch, gap, compass) + rng.below(luck)
+    if cost < least_cost { (best, least_cost) = (pitch, cost) }
+  }
+
+  best
+}
+
+// Chance adds up to this much to a cost, so that each seed gives different decoys.
+const luck = 14
+
+// The ear follows a line across this many semitones. A wider leap starts to split it in two.
+const widest_smooth_step = 4
+
+// How much a decoy would help the ear to find the tune.
+fn giveaway(pitch: Pitch, gap: Gap, compass: Compass) -> Int {
+  var cost = 0
+
+  // An echo makes a real note stand out, and a pitch on the way to the next only smooths the real
+  // step. Any other pitch makes the line take a wrong turn.
+  if pitch == gap.from or pitch == gap.to {
+    cost += 60
+  } else if min(gap.from, gap.to) < pitch < max(gap.from, gap.to) {
+    cost += 22
+  }
+
+  // A wrong turn is easier to believe if it stays in the tune's key.
+  if not is_in_scale(pitch, compass.tonic) { cost += 14 }
+
+  // Decoys that drone on one pitch, or keep their distance, are heard as a second voice.
+  if gap.last_decoy == pitch { cost += 12 }
+  nearest_step = min((pitch - gap.from).abs(), (pitch - gap.to).abs())
+  cost += 4 * max(0, nearest_step - widest_smooth_step)
+
+  // Going low where the tune is high, and high where it's low, flattens its outline.
+  mirror_image = compass.lowest + compass.highest - (gap.from + gap.to) / 2
+  cost + (pitch - mirror_image).abs()
+}

@@ -1,0 +1,65 @@
+import ./songbook { Song, read_notes }
+
+fn tune_of(notation: Str) -> Tune { Tune { notes: read_notes(notation), tempo: 120 } }
+
+test "each note gets one decoy from the tune's own range" (tune: Tune, seed: u16) {
+  pitches = tune.notes.map(note => note.pitch).sorted()
+  decoys = Weave(tune, seed).decoys
+  expect decoys.size == pitches.size
+  expect decoys.all(decoy => pitches[0] <= decoy <= pitches[pitches.size - 1])
+}
+
+test "a tune on one pitch leaves its decoys no other" {
+  expect Weave(tune_of("E4 E4 E4 E4"), 1).decoys == [64, 64, 64, 64]
+}
+
+test "a seed repeats its decoys, and another seed changes them" {
+  tune = Song.joy.tune()
+  expect Weave(tune, 1).decoys == Weave(tune, 1).decoys
+  expect Weave(tune, 1).decoys != Weave(tune, 2).decoys
+}
+
+test "no decoy in a song echoes a note beside it" (song: Song, seed: u16) {
+  tune = song.tune()
+  for at, decoy in Weave(tune, seed).decoys {
+    expect decoy != tune.notes[at].pitch and decoy != tune.notes[(at + 1) % tune.notes.size].pitch
+  }
+}
+
+const seeds_tried = 20
+
+test "most decoys in each song make the line take a wrong turn" {
+  for song in Song.all {
+    tune = song.tune()
+    var wrong_turns = 0
+    for seed in 0..seeds_tried {
+      for at, decoy in Weave(tune, u16(seed)).decoys {
+        if (decoy - tune.notes[at].pitch) * (tune.pitch_after(at) - decoy) < 0 { wrong_turns += 1 }
+      }
+    }
+
+    expect wrong_turns * 100 >= 80 * seeds_tried * tune.notes.size
+  }
+}
+
+// Decoys that ignored the tune would total about zero here, and ones that followed it would total
+// more.
+test "decoys lean against each song's outline" {
+  for song in Song.all {
+    pitches = song.tune().notes.map(note => F64(note.pitch))
+    middle = pitches.sum() / F64(pitches.size)
+    var agreement = 0.0
+    for seed in 0..seeds_tried {
+      for at, decoy in Weave(song.tune(), u16(seed)).decoys {
+        agreement += (pitches[at] - middle) * (F64(decoy) - middle)
+      }
+    }
+
+    spread = pitches.sum(pitch => (pitch - middle) * (pitch - middle))
+    expect agreement / F64(seeds_tried) < -0.1 * spread
+  }
+}
+
+test "a tune's scale is found from its notes" {
+  expect likely_tonic(tune_of("F♯4 G4 A4 B4 C5 D5")) % 12 == 7
+}
