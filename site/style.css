@@ -59,6 +59,10 @@ hgroup p { margin-top: 0.5rem }
   background: var(--card);
 }
 
+fieldset.bare { display: grid; gap: 1.25rem; margin: 0; padding: 0; border: 0 }
+fieldset.bare:disabled { opacity: 0.5 }
+.without-decoys .decoys { visibility: hidden }
+
 @media (max-width: 56rem) {
   .stage { grid-template-columns: minmax(0, 1fr) }
 }

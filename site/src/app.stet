@@ -1,7 +1,11 @@
+import widgets/toasts
 import ./listen { Listen }
 import ./separation { Destination }
 import ./songbook { Song }
+import ./speaker { Speaker, WebAudio }
 import ./weave { Weave }
+
+with Speaker = WebAudio {}
 
 var destination = Destination {}
 
@@ -13,5 +17,6 @@ view Page() {
       destination={@destination}
       on.choose={@destination = value}
     />
+    <toasts.ToastList/>
   </main>
 }

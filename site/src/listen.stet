@@ -1,5 +1,7 @@
 // The screen where the mixture loops, and sliders pull it apart.
+import ./controls { PlayButton }
 import ./picture { picture_of }
+import ./player { player }
 import ./ring { Ring }
 import ./separation { Destination, concealed }
 import ./sliders { Sliders }
@@ -7,9 +9,18 @@ import ./weave { Weave }
 
 pub view Listen(weave: Weave, destination: Destination, on.choose: Destination) {
   var apart = concealed
+  var is_alone = false
+  live looper = player(weave, destination, if @is_alone { :tune_alone } else { :held(@apart) })
 
-  <div class="stage">
-    <Ring picture={picture_of(weave, @apart, destination)} lit={none}></Ring>
+  fn conceal() {
+    @apart = concealed
+    @is_alone = false
+  }
+
+  <div class="stage" class.without-decoys={@is_alone}>
+    <Ring picture={picture_of(weave, @looper.apart, destination)} lit={@looper.lit}>
+      <PlayButton is_playing={@looper.is_playing} on.click={@looper.toggle()}/>
+    </Ring>
     <section class="panel">
       <hgroup>
         <h2>"There’s a tune in here."</h2>
@@ -17,9 +28,12 @@ pub view Listen(weave: Weave, destination: Destination, on.choose: Destination) 
           "Every second note is a decoy. Press play, then slide the decoys away until the tune steps out."
         </p>
       </hgroup>
-      <Sliders apart={edit @apart} destination={destination} on.choose={on.choose(value)}/>
+      <fieldset class="bare" disabled={@is_alone} aria-label="Separation">
+        <Sliders apart={edit @apart} destination={destination} on.choose={on.choose(value)}/>
+      </fieldset>
       <div class="row">
-        <button disabled={@apart == concealed} on.click={@apart = concealed}>
+        <label><input type="checkbox" role="switch" checked={edit @is_alone}/>"Tune alone"</label>
+        <button class="end" disabled={@looper.apart == concealed} on.click={conceal()}>
           "Hide it again"
         </button>
       </div>

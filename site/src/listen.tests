@@ -1,6 +1,10 @@
-import test_tabs { css, open_tab }
+import test_tabs { css, open_tab, wait }
+import ./helpers {
+  FakeSpeaker, every_other, jacques_pitches, listen_for, sounds_heard, starts_heard,
+}
+import ./speaker { Speaker }
 
-with test_tabs
+with test_tabs, Speaker = FakeSpeaker {}
 
 test "the sliders say where they've put the decoys" {
   tab = open_tab("/")
@@ -27,4 +31,79 @@ test "the ring opens with a slider, and closes when the tune is hidden again" {
   expect tab.attribute(css(".ring > svg"), "aria-label")
     == "A braid of 28 beads that all look alike"
   expect tab.count(css(".bead")) == 28
+}
+
+test "at full concealment, notes and decoys take turns in one voice" {
+  tab = open_tab("/")
+  tab.click("Play")
+  listen_for(12s)
+  sounds = sounds_heard()
+  expect every_other(sounds, 28).map(sound => sound.pitch) == jacques_pitches + jacques_pitches
+  expect sounds.all(sound => 65 <= sound.pitch <= 72 and sound.tone == :plain and sound.pan == 0)
+  expect tab.count(css(".bead.lit")) == 1
+  expect not tab.screen().contains("Jacques")
+}
+
+test "moving the sliders in mid-loop changes the decoys, and not the tune or its timing" {
+  tab = open_tab("/")
+  tab.click("Play")
+  for label in ["Pitch", "Tone", "Position"] {
+    listen_for(1100ms)
+    tab.type(label, "100")
+  }
+
+  listen_for(3s)
+  notes = every_other(sounds_heard(), 14)
+  expect notes.map(note => note.pitch) == jacques_pitches
+  expect notes.all(note => note.tone == :plain and note.pan == 0)
+  beats = [0, 1, 2, 3, 4, 5, 6, 7, 8, 9, 10, 12, 13, 14, 16]
+  expect every_other(starts_heard(), 15) == beats.map(beat => beat * 60_000 / 170)
+
+  decoy = sounds_heard()[27]
+  expect 89 <= decoy.pitch <= 96 and decoy.tone == :blend(:pluck, 100) and decoy.pan == 100
+}
+
+test "a pause is silent, and playing goes on from the sound that was due" {
+  tab = open_tab("/")
+  tab.click("Play")
+  listen_for(700ms)
+  expect Speaker.hush.calls.is_empty()
+  tab.click("Pause")
+  before = sounds_heard().size
+  listen_for(5s)
+  expect Speaker.hush.calls.size == 1 and sounds_heard().size == before
+  expect tab.count(css(".bead.lit")) == 0
+
+  // Four sounds had started, so the third note is next.
+  tab.click("Play")
+  listen_for(1s)
+  expect every_other(sounds_heard()[before..], 3).map(note => note.pitch) == [69, 65, 65]
+}
+
+test "the tune alone keeps its timing, and has no decoys" {
+  tab = open_tab("/")
+  tab.click("Tune alone")
+  tab.click("Play")
+  listen_for(6s)
+  expect sounds_heard()[..14].map(sound => sound.pitch) == jacques_pitches
+  expect starts_heard()[..3] == [0, 352, 705]
+  tab.click("Hide it again")
+  expect not tab.is_checked("Tune alone")
+}
+
+test "a browser with no sound says so" {
+  tab = open_tab("/")
+  Speaker.wake.answer_next(false)
+  tab.click("Play")
+  expect tab.is_visible("This browser can’t make sound.") and tab.is_visible("Play")
+}
+
+test "after the page has been too busy, the loop goes on without losing a note or rushing" {
+  tab = open_tab("/")
+  tab.click("Play")
+  wait(10s)
+  listen_for(5s)
+  expect every_other(sounds_heard(), 14).map(note => note.pitch) == jacques_pitches
+  starts = starts_heard()
+  for at in 1..starts.size { expect starts[at] - starts[at - 1] >= 176 }
 }

@@ -1,0 +1,33 @@
+import test_tabs { wait }
+import ./mix { Sound }
+import ./speaker { Speaker }
+
+// A speaker that keeps the test's time. What it was asked to play is read from its calls.
+pub data FakeSpeaker {}
+
+pub FakeSpeaker is Speaker {
+  fn wake(self) -> Bool { true }
+  fn now(self) -> Int { Clock.now().ms() }
+  fn play(self, _sound: Sound, _at: Int) {}
+  fn hush(self) {}
+}
+
+// The fake's clock catches up only when a wait ends, so to the page, one long wait is a stall.
+pub fn listen_for(time: Duration) {
+  for _ in 0..time.ms() / 100 { wait(100ms) }
+}
+
+pub fn sounds_heard() -> List<Sound> { Speaker.play.calls.map(call => call.args.sound) }
+
+// When each sound started, counting from the first.
+pub fn starts_heard() -> List<Int> {
+  starts = Speaker.play.calls.map(call => call.args.at)
+  starts.map(start => start - starts[0])
+}
+
+// Returns the first `count` notes of a mixture, or its decoys if `from` is 1.
+pub fn every_other<T: Copy>(items: [T], count: Size, from: Size = 0) -> List<T> {
+  List.filled_by(count, at => items[from + 2 * at])
+}
+
+pub const jacques_pitches: List<Int> = [65, 67, 69, 65, 65, 67, 69, 65, 69, 70, 72, 69, 70, 72]

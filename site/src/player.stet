@@ -1,0 +1,86 @@
+// Plays a weave in a loop, by handing each sound to the speaker a little before it's due.
+import widgets/toasts
+import ./mix { sound_at, start_of }
+import ./separation { Destination, Separation }
+import ./speaker { Speaker }
+import ./weave { Weave }
+
+// What to do with the decoys. At `tune_alone` they're left out.
+pub type Course = held(Separation) | tune_alone
+
+// The first sound needs a moment to be made.
+const lead_in_ms = 60
+
+// While one of these exists the speaker may sound, so leaving a screen leaves nothing playing.
+unique type Performance {} cleanup Speaker.hush()
+
+// Returns false, and says so, if there can be no sound.
+pub fn wake_speaker() -> Bool {
+  is_awake = Speaker.wake()
+  if not is_awake { toasts.show("This browser can’t make sound.", kind: :error) }
+  is_awake
+}
+
+// A short reach lets a slider be heard soon. But a hidden tab's timers may run only once a second.
+fn reach_ms() -> Int {
+  if Window.is_visible() { 250 } else { 1500 }
+}
+
+pub helper player(weave: Weave, destination: Destination, course: Course) {
+  pub var is_playing = false
+
+  // How long it has played, in milliseconds, leaving out any pauses.
+  pub var elapsed = 0
+
+  var step: Size = 0
+
+  // The step of the loop that's sounding.
+  pub live lit: Int? = if @is_playing { @step % (2 * weave.tune.notes.size) } else { none }
+
+  pub live apart = separation_at(@elapsed)
+
+  pub fn play() { @is_playing = wake_speaker() }
+  pub fn pause() { @is_playing = false }
+
+  pub fn toggle() {
+    if @is_playing { pause() } else { play() }
+  }
+
+  fn separation_at(_time: Int) -> Separation {
+    match course {
+      :held(separation) => separation
+      :tune_alone => Separation { tone: 100 }
+    }
+  }
+
+  task perform {
+    run while @is_playing
+    restart on weave.tune
+
+    _performance = Performance {}
+    var next: Size = 0
+    while start_of(weave.tune, next) < @elapsed { next += 1 }
+    @step = next
+    var origin = Speaker.now() + lead_in_ms - @elapsed
+    loop {
+      now = Speaker.now()
+
+      // If the page was too busy to keep up, the loop goes on late, and loses no note.
+      origin = max(origin, now - start_of(weave.tune, next))
+      while origin + start_of(weave.tune, next) < now + reach_ms() {
+        hand_over(next, origin)
+        next += 1
+      }
+
+      @elapsed = max(@elapsed, now - origin)
+      while start_of(weave.tune, @step + 1) <= @elapsed { @step += 1 }
+      await sleep(20ms)
+    }
+  }
+
+  fn hand_over(due: Size, origin: Int) {
+    if course is :tune_alone and due % 2 == 1 { return }
+    start = start_of(weave.tune, due)
+    Speaker.play(sound_at(weave, due, separation_at(start), destination), origin + start)
+  }
+}
