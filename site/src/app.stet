@@ -1,22 +1,12 @@
 import widgets/toasts
-import ./listen { Listen }
-import ./separation { Destination }
-import ./songbook { Song }
 import ./speaker { Speaker, WebAudio }
-import ./weave { Weave }
+import ./workshop { Workshop }
 
 with Speaker = WebAudio {}
 
-var destination = Destination {}
-
 view Page() {
-  <main class="dark">
-    <header class="masthead"><h1>"Hide a " <em>"Tune"</em> " in Plain Hearing"</h1></header>
-    <Listen
-      weave={Weave(Song.jacques.tune(), 1)}
-      destination={@destination}
-      on.choose={@destination = value}
-    />
+  <div class="dark">
+    <Workshop/>
     <toasts.ToastList/>
-  </main>
+  </div>
 }

@@ -11,3 +11,10 @@ pub view PlayButton(is_playing: Bool, ...button) {
     <Icon name={if is_playing { icons.pause } else { icons.play }}/>
   </button>
 }
+
+pub view Masthead(children: view()) {
+  <header class="masthead">
+    <h1>"Hide a " <em>"Tune"</em> " in Plain Hearing"</h1>
+    children()
+  </header>
+}

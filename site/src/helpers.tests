@@ -25,7 +25,7 @@ pub fn starts_heard() -> List<Int> {
   starts.map(start => start - starts[0])
 }
 
-// Returns the first `count` notes of a mixture, or its decoys if `from` is 1.
+// Picks notes out of a mixture, or decoys if `from` is odd.
 pub fn every_other<T: Copy>(items: [T], count: Size, from: Size = 0) -> List<T> {
   List.filled_by(count, at => items[from + 2 * at])
 }

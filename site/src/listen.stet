@@ -7,7 +7,7 @@ import ./separation { Destination, concealed }
 import ./sliders { Sliders }
 import ./weave { Weave }
 
-pub view Listen(weave: Weave, destination: Destination, on.choose: Destination) {
+pub view Listen(weave: Weave, destination: Destination, on.choose: Destination, on.reweave) {
   var apart = concealed
   var is_alone = false
   live looper = player(weave, destination, if @is_alone { :tune_alone } else { :held(@apart) })
@@ -33,7 +33,8 @@ pub view Listen(weave: Weave, destination: Destination, on.choose: Destination) 
       </fieldset>
       <div class="row">
         <label><input type="checkbox" role="switch" checked={edit @is_alone}/>"Tune alone"</label>
-        <button class="end" disabled={@looper.apart == concealed} on.click={conceal()}>
+        <button class="end small" on.click={on.reweave()}>"New decoys"</button>
+        <button class="small" disabled={@looper.apart == concealed} on.click={conceal()}>
           "Hide it again"
         </button>
       </div>

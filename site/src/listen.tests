@@ -107,3 +107,23 @@ test "after the page has been too busy, the loop goes on without losing a note o
   starts = starts_heard()
   for at in 1..starts.size { expect starts[at] - starts[at - 1] >= 176 }
 }
+
+test "leaving the screen stops the sound" {
+  tab = open_tab("/")
+  tab.click("Play")
+  tab.click("Write a tune")
+  before = sounds_heard().size
+  listen_for(2s)
+  expect Speaker.hush.calls.size == 1 and sounds_heard().size == before
+}
+
+test "new decoys leave the tune as it was" {
+  tab = open_tab("/")
+  tab.click("Play")
+  listen_for(5300ms)
+  tab.click("New decoys")
+  listen_for(7s)
+  pitches = sounds_heard().map(sound => sound.pitch)
+  expect every_other(pitches, 28) == jacques_pitches + jacques_pitches
+  expect every_other(pitches, 14, from: 1) != every_other(pitches, 14, from: 29)
+}

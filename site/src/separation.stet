@@ -1,4 +1,5 @@
 // How far the decoys have been moved away from the tune, and where to.
+import json { Json }
 
 pub type Percent = Int where 0 <= it <= 100
 
@@ -31,6 +32,11 @@ pub data Destination {
   instrument: Instrument = :pluck,
   side: Side = :right,
 }
+
+Direction is Json
+Instrument is Json
+Side is Json
+Destination is Json
 
 const widest_shift = 24
 

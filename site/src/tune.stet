@@ -1,4 +1,5 @@
 // A tune, as its player entered it.
+import json { Json }
 
 pub const lowest_key = 60
 pub const highest_key = 84
@@ -17,6 +18,7 @@ pub type Length = Int where 1 <= it <= 8
 pub type Tempo = Int where slowest_tempo <= it <= fastest_tempo
 
 pub data Note { pitch: Pitch, length: Length }
+Note is Json
 
 pub data Tune { notes: List<Note>, tempo: Tempo } where fewest_notes <= notes.size <= most_notes
 

@@ -1,0 +1,61 @@
+// What the player has made so far, which the browser keeps between visits.
+import json { Json }
+import storage
+import extra/undo
+import ./separation { Destination }
+import ./sheet { Sheet, sheet_of }
+import ./songbook { Song }
+import ./tune { Tune }
+import ./weave { Weave }
+
+data Work { sheet: Sheet, seed: u16 = 1, destination: Destination = Destination {} }
+Work is Json
+
+// Several changes in a row to one of these fields are undone together.
+pub type Field = title | tempo
+
+var history = undo.History<Sheet>.new()
+var last_field: Field? = none
+
+live work = storage.slot(
+  "hidden-tune",
+  Work { sheet: sheet_of(Song.jacques) },
+  on.outside_change: forget_history(),
+)
+
+pub live sheet = @work.value.sheet
+pub live seed = @work.value.seed
+pub live destination = @work.value.destination
+pub live weave = Tune.from_notes(@sheet.notes, @sheet.tempo).map(tune => Weave(tune, @seed))
+pub live can_undo = @history.can_undo()
+pub live can_redo = @history.can_redo()
+
+pub fn revise(revised: Sheet, field: Field? = none) {
+  if revised == @sheet { return }
+  if field is none or field != @last_field { @history.record(@sheet) }
+  save(revised, field)
+}
+
+pub fn undo_revision() {
+  var revised = copy @sheet
+  if @history.undo(edit revised) { save(revised, none) }
+}
+
+pub fn redo_revision() {
+  var revised = copy @sheet
+  if @history.redo(edit revised) { save(revised, none) }
+}
+
+fn save(revised: Sheet, field: Field?) {
+  @last_field = field
+  @work.change(it => it.sheet = revised)
+}
+
+fn forget_history() {
+  @history.clear()
+  @last_field = none
+}
+
+pub fn reweave() { @work.change(it => it.seed = it.seed +% 1) }
+
+pub fn send_decoys(chosen: Destination) { @work.change(it => it.destination = chosen) }

@@ -1,0 +1,65 @@
+// The screen where the player enters a tune.
+import icons { Icon }
+import ./sheet { Sheet, Title, most_title_characters, sheet_of }
+import ./songbook { Song }
+import ./studio
+import ./tune { fastest_tempo, slowest_tempo }
+
+pub view Write(on.done) {
+  <div class="write">
+    <hgroup>
+      <h2>"Write a tune that your friend knows."</h2>
+      <p>"Play its first line or two on the keys, or borrow one of these."</p>
+    </hgroup>
+    <div class="songs" role="group" aria-label="Songs to borrow">
+      for song in Song.all {
+        <button
+          class="small"
+          aria-pressed={studio.sheet.title == song.title}
+          on.click={studio.revise(sheet_of(song))}
+        >
+          {song.title}
+        </button>
+      }
+    </div>
+    <div class="row">
+      <button disabled={not studio.can_undo} on.click={studio.undo_revision()}>"Undo"</button>
+      <button disabled={not studio.can_redo} on.click={studio.redo_revision()}>"Redo"</button>
+    </div>
+    <div class="details">
+      <TitleField/>
+      <label>
+        "Tempo: {studio.sheet.tempo} beats a minute"
+        <input
+          type="range"
+          aria-label="Tempo"
+          min={slowest_tempo}
+          max={fastest_tempo}
+          step="5"
+          value={studio.sheet.tempo}
+          on.input={studio.revise(Sheet { ..studio.sheet, tempo: value }, field: :tempo)}
+        />
+      </label>
+      <button class="primary" disabled={studio.weave is none} on.click={on.done()}>
+        "Hide it"<Icon name={icons.arrow_right}/>
+      </button>
+    </div>
+  </div>
+}
+
+view TitleField() {
+  fn rename(typed: Str) {
+    title = Title.of(typed) else return
+    studio.revise(Sheet { ..studio.sheet, title }, field: :title)
+  }
+
+  <label>
+    "Its name, for your friend to guess"
+    <input
+      autocomplete="off"
+      maxlength={most_title_characters}
+      value={studio.sheet.title}
+      on.input={rename(value)}
+    />
+  </label>
+}

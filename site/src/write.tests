@@ -1,0 +1,41 @@
+import test_tabs { open_tab }
+import ./helpers { FakeSpeaker, every_other, listen_for, sounds_heard, starts_heard }
+import ./speaker { Speaker }
+
+with test_tabs, Speaker = FakeSpeaker {}
+
+const name_field = "Its name, for your friend to guess"
+
+test "a borrowed song is hidden at the chosen tempo, even after a reload" {
+  tab = open_tab("/")
+  tab.click("Write a tune")
+  tab.click("Happy Birthday")
+  tab.type("Tempo", "120")
+  tab.reload()
+  tab.click("Play")
+  listen_for(3s)
+  expect every_other(sounds_heard(), 6).map(note => note.pitch) == [62, 62, 64, 62, 67, 66]
+  expect every_other(starts_heard(), 6) == [0, 250, 500, 1000, 1500, 2000]
+}
+
+test "a burst of typing is undone as one step" {
+  tab = open_tab("/")
+  tab.click("Write a tune")
+  tab.click("Ode to Joy")
+  for typed in ["N", "Ni", "Ninth"] { tab.type(name_field, typed) }
+  tab.click("Undo")
+  expect tab.value(name_field) == "Ode to Joy"
+  tab.click("Undo")
+  expect tab.value(name_field) == "Frère Jacques" and tab.is_disabled("Undo")
+  tab.click("Redo")
+  expect tab.value(name_field) == "Ode to Joy"
+}
+
+test "Undo can't erase what was done in another tab" {
+  (first, second) = (open_tab("/"), open_tab("/"))
+  first.click("Write a tune")
+  first.click("Ode to Joy")
+  second.click("Write a tune")
+  second.click("Jingle Bells")
+  expect first.value(name_field) == "Jingle Bells" and first.is_disabled("Undo")
+}
