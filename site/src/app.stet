@@ -5,8 +5,6 @@ import ./workshop { Workshop }
 with Speaker = WebAudio {}
 
 view Page() {
-  <div class="dark">
-    <Workshop/>
-    <toasts.ToastList/>
-  </div>
+  <Workshop/>
+  <toasts.ToastList/>
 }

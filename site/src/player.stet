@@ -46,6 +46,11 @@ pub helper player(weave: Weave, destination: Destination, course: Course) {
     if @is_playing { pause() } else { play() }
   }
 
+  pub fn stop() {
+    pause()
+    @elapsed = 0
+  }
+
   fn separation_at(_time: Int) -> Separation {
     match course {
       :held(separation) => separation

@@ -1,7 +1,9 @@
 // The player's side of the page, with a tab for each thing that they do.
 import widgets/tabs
 import ./controls { Masthead }
+import ./editor
 import ./listen { Listen }
+import ./piano { pitch_of_key }
 import ./studio
 import ./tune { fewest_notes }
 import ./write { Write }
@@ -14,7 +16,15 @@ table Tab | label: Str {
 pub view Workshop() {
   var open_tab = Tab.listen
 
-  <main>
+  fn play_key(key: KeyEvent) {
+    if @open_tab != :write { return }
+    editor.add_note(pitch_of_key(key) else return)
+
+    // The arrow keys then go to the new note, and not to the tabs or the tempo.
+    Window.focus("roll")
+  }
+
+  <main class="dark" on.keydown={play_key(event)}>
     <Masthead>
       <tabs.Tabs
         id="workshop"

@@ -1,5 +1,7 @@
 // The screen where the player enters a tune.
 import icons { Icon }
+import ./composer { Composer }
+import ./editor
 import ./sheet { Sheet, Title, most_title_characters, sheet_of }
 import ./songbook { Song }
 import ./studio
@@ -16,16 +18,13 @@ pub view Write(on.done) {
         <button
           class="small"
           aria-pressed={studio.sheet.title == song.title}
-          on.click={studio.revise(sheet_of(song))}
+          on.click={editor.start_from(sheet_of(song))}
         >
           {song.title}
         </button>
       }
     </div>
-    <div class="row">
-      <button disabled={not studio.can_undo} on.click={studio.undo_revision()}>"Undo"</button>
-      <button disabled={not studio.can_redo} on.click={studio.redo_revision()}>"Redo"</button>
-    </div>
+    <Composer/>
     <div class="details">
       <TitleField/>
       <label>

@@ -1,0 +1,104 @@
+// The notes of the tune, the piano that adds to them, and the buttons that change them.
+import icons { Icon }
+import widgets/shortcuts
+import ./editor { Command }
+import ./piano { Piano }
+import ./player { player }
+import ./roll { Roll }
+import ./sheet { Nudge }
+import ./studio
+import ./tune { fewest_notes, length_name, pitch_name }
+import ./weave { Weave }
+
+pub view Composer() {
+  var listener = shortcuts.Listener()
+  var sounding: Int? = none
+
+  fn press(key: KeyEvent) {
+    editor.run(@listener.press(key, editor.shortcut_list) else return)
+  }
+
+  <section class="panel composer" aria-label="The tune" on.keydown={press(event)}>
+    <div class="row">
+      if studio.weave is some(weave) {
+        <Playback weave={weave} sounding={edit @sounding}/>
+      } else {
+        <button class="small" disabled><Icon name={icons.play}/>"Hear it"</button>
+      }
+      <p class="muted" role="status">{summary()}</p>
+      <div class="tools end">
+        <Tool command={:undo}>"Undo"</Tool>
+        <Tool command={:redo}>"Redo"</Tool>
+        <Tool command={:clear}>"Start afresh"</Tool>
+      </div>
+    </div>
+    <Roll
+      notes={studio.sheet.notes}
+      sounding={if studio.weave is none { none } else { @sounding }}
+    />
+    <NoteTools/>
+    <Piano on.play={editor.add_note(value)}/>
+  </section>
+}
+
+view NoteTools() {
+  <div class="row">
+    <div class="tools">
+      <Tool command={:previous} aria-label="Previous note"><Icon name={icons.chevron_left}/></Tool>
+      <output>{selection()}</output>
+      <Tool command={:next} aria-label="Next note"><Icon name={icons.chevron_right}/></Tool>
+      <Tool command={:delete}>"Delete"</Tool>
+    </div>
+    <div class="tools">
+      for nudge in Nudge.all { <Tool command={:nudge(nudge)}>{nudge.label}</Tool> }
+    </div>
+    <small class="muted end wide-only">"← → pick a note · ↑ ↓ pitch · Shift ← → length"</small>
+  </div>
+}
+
+fn summary() -> Text {
+  count = studio.sheet.notes.size
+  weave = studio.weave
+    else return "Add at least {(fewest_notes - count).with_noun("more note", "more notes")}."
+  if weave.tune.highest() - weave.tune.lowest() < 3 {
+    return "{count} notes, too close in pitch for decoys to hide them well"
+  }
+
+  "{count} notes"
+}
+
+fn selection() -> Text {
+  note = editor.selected else return "At the start"
+  "{pitch_name(note.pitch)}, {length_name(note.length)} {if note.length > 2 { "beats" } else { "beat" }}"
+}
+
+view Tool(command: Command, children: view(), ...button) {
+  <button
+    type="button"
+    class="small"
+    disabled={not editor.can_run(command)}
+    on.click={editor.run(command)}
+    ...
+  >
+    children()
+  </button>
+}
+
+// Plays the tune with no decoys, and keeps `sounding` at the note that's being heard.
+view Playback(weave: Weave, edit sounding: Int?) {
+  live looper = player(weave, studio.destination, :tune_alone)
+
+  task report {
+    restart on @looper.lit
+
+    @sounding = @looper.lit.map(step => step / 2)
+  }
+
+  <button class="small" on.click={if @looper.is_playing { @looper.stop() } else { @looper.play() }}>
+    if @looper.is_playing {
+      <Icon name={icons.square}/>"Stop"
+    } else {
+      <Icon name={icons.play}/>"Hear it"
+    }
+  </button>
+}

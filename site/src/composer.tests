@@ -1,0 +1,96 @@
+import test_tabs { BrowserTab, css, open_tab }
+import ./helpers { FakeSpeaker, every_other, listen_for, sounds_heard, starts_heard }
+import ./speaker { Speaker }
+
+with test_tabs, Speaker = FakeSpeaker {}
+
+fn written(keys: Str) -> BrowserTab {
+  tab = open_tab("/")
+  tab.click("Write a tune")
+  tab.click("Start afresh")
+  for key in keys.words() { tab.click(key) }
+  tab
+}
+
+fn notes_in(tab: BrowserTab) -> Text { tab.texts(css(".note")).join(" ") }
+
+test "the tune that's played on the piano and adjusted is the one that's hidden" {
+  tab = written("C4 G4")
+  for control in ["Longer", "Longer", "E5", "Shorter", "Lower", "C6"] { tab.click(control) }
+  expect notes_in(tab) == "C4 G4 D♯5 C6" and tab.is_disabled("Higher")
+  expect sounds_heard()[..2].map(sound => sound.pitch) == [60, 67]
+
+  before = sounds_heard().size
+  tab.click("Hide it")
+  tab.click("Play")
+  listen_for(2s)
+  expect every_other(sounds_heard()[before..], 5).map(note => note.pitch) == [60, 67, 75, 84, 60]
+  starts = every_other(starts_heard()[before..], 5)
+  expect starts.map(start => start - starts[0]) == [0, 333, 1000, 1166, 1500]
+}
+
+test "a note goes in at the cursor, even before the first" {
+  tab = written("C4 D4 E4")
+  tab.click("Note 1: C4, length 1")
+  tab.click("A4")
+  expect notes_in(tab) == "C4 A4 D4 E4" and tab.texts(css("output")) == ["A4, 1 beat"]
+  for control in ["Previous note", "Delete"] { tab.click(control) }
+  expect tab.is_disabled("Delete")
+  tab.click("B4")
+  expect notes_in(tab) == "B4 A4 D4 E4"
+}
+
+test "the computer's keys write and change notes, but not from a field or another screen" {
+  tab = written("")
+  for key in ["a", "w", "k", "up", "left", "backspace", "shift+right"] { tab.press(key) }
+  expect notes_in(tab) == "C4 C♯5" and tab.texts(css("output")) == ["C4, 1½ beats"]
+  tab.press("ctrl+z")
+  expect tab.texts(css("output")) == ["C4, 1 beat"]
+
+  tab.press_in("Its name, for your friend to guess", "a")
+  tab.click("Listen")
+  tab.press("a")
+  tab.click("Add some notes")
+  expect notes_in(tab) == "C4 C♯5"
+}
+
+test "a tune that's too short or too narrow is told so" {
+  tab = written("C4 C4 C♯4")
+  expect tab.is_visible("Add at least 1 more note.") and tab.is_disabled("Hide it")
+  tab.click("C4")
+  expect tab.is_visible("4 notes, too close in pitch for decoys to hide them well")
+  tab.click("G4")
+  expect tab.is_visible("5 notes")
+}
+
+test "a full tune takes no more notes" {
+  tab = written("C4 G4 ".repeat(24) + "A4")
+  expect tab.count(css(".note")) == 48 and tab.is_visible("A tune can have 48 notes at most.")
+}
+
+test "deleting notes while they play stops the sound once too few are left" {
+  tab = written("C4 D4 E4 G4")
+  tab.click("Hear it")
+  listen_for(1s)
+  expect tab.texts(css(".sounding")) == ["E4"]
+  tab.click("Delete")
+  expect Speaker.hush.calls.size == 1 and tab.count(css(".sounding")) == 0
+}
+
+test "deleting all of a borrowed song drops its name" {
+  tab = written("")
+  tab.click("Jingle Bells")
+  for _ in 0..11 { tab.click("Delete") }
+  expect tab.value("Its name, for your friend to guess") == ""
+}
+
+test "a note is dragged to another pitch, as one step to undo" {
+  tab = written("E4")
+  tab.point_at(css(".note"), 10, 20)
+  tab.pointer_down()
+  for _ in 0..2 { tab.point_at(css(".note"), 10, 2) }
+  tab.pointer_up()
+  expect tab.is_visible("Note 1: A♯4, length 1") and sounds_heard().last()?.pitch == 70
+  tab.click("Undo")
+  expect notes_in(tab) == "E4"
+}
