@@ -21,6 +21,8 @@
   --border: #37325f;
   --input: #857eb3;
   --sidebar: #1c1939;
+  --selected: #332d63;
+  --destructive: #ff9d94;
   --primary: #f5c04a;
   --primary-text: #f5c04a;
   --primary-foreground: #231a02;

@@ -1,12 +1,13 @@
 // Plays a weave in a loop, by handing each sound to the speaker a little before it's due.
 import widgets/toasts
 import ./mix { sound_at, start_of }
+import ./plan { Plan }
 import ./separation { Destination, Separation }
 import ./speaker { Speaker }
 import ./weave { Weave }
 
 // What to do with the decoys. At `tune_alone` they're left out.
-pub type Course = held(Separation) | tune_alone
+pub type Course = held(Separation) | revealing(Plan) | tune_alone
 
 // The first sound needs a moment to be made.
 const lead_in_ms = 60
@@ -51,9 +52,11 @@ pub helper player(weave: Weave, destination: Destination, course: Course) {
     @elapsed = 0
   }
 
-  fn separation_at(_time: Int) -> Separation {
+  fn separation_at(time: Int) -> Separation {
     match course {
       :held(separation) => separation
+      :revealing(plan) => plan.separation_at(time)
+      // No decoy is heard, so this only opens the picture.
       :tune_alone => Separation { tone: 100 }
     }
   }

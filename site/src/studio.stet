@@ -2,13 +2,20 @@
 import json { Json }
 import storage
 import extra/undo
+import ./plan { Plan }
 import ./separation { Destination }
 import ./sheet { Sheet, sheet_of }
 import ./songbook { Song }
 import ./tune { Tune }
 import ./weave { Weave }
 
-data Work { sheet: Sheet, seed: u16 = 1, destination: Destination = Destination {} }
+data Work {
+  sheet: Sheet,
+  seed: u16 = 1,
+  destination: Destination = Destination {},
+  plan: Plan = Plan {},
+}
+
 Work is Json
 
 // Several changes in a row to one of these fields are undone together.
@@ -26,6 +33,7 @@ live work = storage.slot(
 pub live sheet = @work.value.sheet
 pub live seed = @work.value.seed
 pub live destination = @work.value.destination
+pub live plan = @work.value.plan
 pub live weave = Tune.from_notes(@sheet.notes, @sheet.tempo).map(tune => Weave(tune, @seed))
 pub live can_undo = @history.can_undo()
 pub live can_redo = @history.can_redo()
@@ -55,6 +63,8 @@ fn forget_history() {
   @history.clear()
   @last_field = none
 }
+
+pub fn arrange(arranged: Plan) { @work.change(it => it.plan = arranged) }
 
 pub fn reweave() { @work.change(it => it.seed = it.seed +% 1) }
 

@@ -1,5 +1,6 @@
 // The player's side of the page, with a tab for each thing that they do.
 import widgets/tabs
+import ./arrange { Arrange }
 import ./controls { Masthead }
 import ./editor
 import ./listen { Listen }
@@ -11,6 +12,7 @@ import ./write { Write }
 table Tab | label: Str {
   listen  | "Listen"
   write   | "Write a tune"
+  arrange | "Challenge a friend"
 }
 
 pub view Workshop() {
@@ -40,6 +42,7 @@ pub view Workshop() {
       match (@open_tab, studio.weave) {
         (:write, _) => <Write on.done={@open_tab = :listen}/>
         (_, none) => <TooShort on.write={@open_tab = :write}/>
+        (:arrange, some(weave)) => <Arrange weave={weave}/>
         (:listen, some(weave)) => <Listen
           weave={weave}
           destination={studio.destination}

@@ -1,0 +1,13 @@
+.panel { gap: 0.9rem }
+
+/* The caption takes no height, so that the button above it stays in the middle of the ring. */
+.caption {
+  display: flex;
+  align-items: baseline;
+  gap: 0.5rem;
+  height: 0;
+  translate: 0 1.5cqw;
+  color: var(--muted-foreground);
+  font-size: clamp(0.75rem, 2.6cqw, 1rem);
+  font-variant-numeric: tabular-nums;
+}

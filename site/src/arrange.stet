@@ -1,0 +1,53 @@
+// The screen where the player arranges a reveal, and previews it.
+import ./controls { PlayButton }
+import ./picture { picture_of }
+import ./plan { Plan, clock_text, fewest_seconds, most_seconds }
+import ./player { player }
+import ./ring { Ring }
+import ./studio
+import ./timeline { Timeline }
+import ./weave { Weave }
+
+pub view Arrange(weave: Weave) {
+  live preview = player(weave, studio.destination, :revealing(studio.plan))
+
+  <div class="stage">
+    <Ring picture={picture_of(weave, @preview.apart, studio.destination)} lit={@preview.lit}>
+      <PlayButton is_playing={@preview.is_playing} on.click={@preview.toggle()}/>
+      <p class="caption">
+        if @preview.elapsed == 0 {
+          "Preview"
+        } else {
+          <span role="timer">{clock_text(@preview.elapsed)}</span>
+          <button class="link" on.click={@preview.stop()}>"Rewind"</button>
+        }
+      </p>
+    </Ring>
+    <section class="panel">
+      <hgroup>
+        <h2>"Arrange the reveal."</h2>
+        <p>
+          "Choose when the decoys drift away. Your friend stops the clock once they know the tune."
+        </p>
+      </hgroup>
+      <label>
+        "It takes {studio.plan.seconds} seconds"
+        <input
+          type="range"
+          aria-label="Length of the reveal"
+          min={fewest_seconds}
+          max={most_seconds}
+          step="5"
+          value={studio.plan.seconds}
+          on.input={studio.arrange(Plan { ..studio.plan, seconds: value })}
+        />
+      </label>
+      <Timeline
+        plan={studio.plan}
+        destination={studio.destination}
+        time={@preview.elapsed}
+        on.arrange={studio.arrange(value)}
+      />
+    </section>
+  </div>
+}

@@ -1,0 +1,48 @@
+import test_tabs { css, open_tab, role }
+import ./helpers { FakeSpeaker, listen_for, sounds_heard }
+import ./speaker { Speaker }
+
+with test_tabs, Speaker = FakeSpeaker {}
+
+test "the lanes show what was arranged, even after a reload" {
+  tab = open_tab("/")
+  tab.click("left")
+  tab.click("Challenge a friend")
+  tab.type("Length of the reveal", "20")
+  tab.type("Pitch starts", "25")
+  tab.type("Pitch finishes", "75")
+  tab.click("Tone")
+  tab.reload()
+  tab.click("Challenge a friend")
+  expect tab.texts(css(".reading"))
+    == ["5–15 s, to 24 semitones higher", "stays the same", "2–14 s, to 100% left"]
+  expect tab.attribute(css(".lane:first-of-type polygon"), "points") == "25,10 75,0 100,0 100,10"
+}
+
+test "the last cue in use can't be turned off" {
+  tab = open_tab("/")
+  for control in ["Challenge a friend", "Pitch", "Position"] { tab.click(control) }
+  expect tab.is_disabled("Tone") and not tab.is_disabled("Pitch")
+}
+
+test "a preview follows the plan, and can be rewound" {
+  tab = open_tab("/")
+  tab.click("Write a tune")
+  tab.type("Tempo", "120")
+  tab.click("Challenge a friend")
+  tab.type("Length of the reveal", "20")
+  tab.click("Play")
+  listen_for(9s)
+
+  // These decoys start at 0.25, 4.25 and 8.25 seconds. Each cue takes 12 seconds, and they start
+  // with the position at 2, the tone at 4 and the pitch at 8.
+  [first, middle, again] =
+    [1, 17, 29].map(step => sounds_heard()[step]) else panic("there are three")
+  expect [first.pan, middle.pan, again.pan] == [0, 18, 52]
+  expect [first.tone, middle.tone, again.tone] == [:plain, :blend(:pluck, 2), :blend(:pluck, 35)]
+  expect again.pitch == first.pitch + 1
+  expect tab.texts(role(:timer)) == ["0:08.9"]
+
+  tab.click("Rewind")
+  expect tab.is_visible("Preview") and tab.is_visible("Play")
+}

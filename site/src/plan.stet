@@ -1,0 +1,78 @@
+// The gradual reveal that a player arranges: how long it takes, and when each cue moves.
+import json { Json }
+import ./separation { Cue, Percent, Separation, concealed }
+
+pub const fewest_seconds = 15
+pub const most_seconds = 120
+
+pub type Seconds = Int where fewest_seconds <= it <= most_seconds
+
+// A cue that's used goes from nothing to its fullest between these two shares of the whole time.
+pub data Ramp { from: Percent, to: Percent, is_used: Bool = true } where from <= to
+
+// With no cue in use, the tune would never step out.
+pub data Plan {
+  seconds: Seconds = 45,
+  pitch: Ramp = Ramp { from: 40, to: 100 },
+  tone: Ramp = Ramp { from: 20, to: 80 },
+  position: Ramp = Ramp { from: 10, to: 70 },
+} where pitch.is_used or tone.is_used or position.is_used
+
+Ramp is Json
+Plan is Json
+
+pub fn Plan.ramp(self, cue: Cue) -> Ramp {
+  match cue {
+    :pitch => @pitch
+    :tone => @tone
+    :position => @position
+  }
+}
+
+// Returns none if that would leave no cue in use.
+pub fn Plan.with_ramp(self, cue: Cue, ramp: Ramp) -> Plan? {
+  pitch = if cue == :pitch { ramp } else { @pitch }
+  tone = if cue == :tone { ramp } else { @tone }
+  position = if cue == :position { ramp } else { @position }
+  if not (pitch.is_used or tone.is_used or position.is_used) { return none }
+  Plan { seconds: @seconds, pitch, tone, position }
+}
+
+// Converts a share of the whole time to milliseconds.
+pub fn Plan.time_at(self, share: Percent) -> Int { share * @seconds * 10 }
+
+pub fn Plan.separation_at(self, time: Int) -> Separation {
+  // A reveal starts at full concealment, and ends with at least one cue at its fullest.
+  claim if time <= 0 { result == concealed }
+  claim if time >= @seconds * 1000 {
+    result.pitch == 100 or result.tone == 100 or result.position == 100
+  }
+
+  Separation {
+    pitch: @progress(@pitch, time),
+    tone: @progress(@tone, time),
+    position: @progress(@position, time),
+  }
+}
+
+fn Plan.progress(self, ramp: Ramp, time: Int) -> Percent {
+  (start, end) = (@time_at(ramp.from), @time_at(ramp.to))
+  if not ramp.is_used or time <= 0 or time < start { return 0 }
+  if time >= end { return 100 }
+  (time - start) * 100 / (end - start)
+}
+
+pub proof fn never_hides_again(plan: Plan, cue: Cue, earlier: Int, later: Int) {
+  require earlier <= later
+  claim plan.separation_at(earlier).by(cue) <= plan.separation_at(later).by(cue)
+}
+
+// Writes milliseconds as a stopwatch would, such as "1:05.3".
+pub fn clock_text(time: Int) -> Text {
+  "{time / 60_000}:{(time / 1000 % 60).zero_pad(2)}.{time / 100 % 10}"
+}
+
+expect Plan { seconds: 100 }.separation_at(50_000)
+  == Separation { pitch: 16, tone: 50, position: 66 }
+
+expect [0, 9_999, 65_300].map(clock_text) == ["0:00.0", "0:09.9", "1:05.3"]
