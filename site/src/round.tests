@@ -1,0 +1,28 @@
+import ./songbook { Song }
+
+expect names_match("frere jaques", "Frère Jacques")
+expect names_match("twinkle twinkle", "Twinkle, Twinkle, Little Star")
+expect names_match("Happy birthday to you!", "Happy Birthday")
+expect names_match("old mcdonald", "Old MacDonald")
+expect names_match("when the saints", "When the Saints Go Marching In")
+expect names_match("КАЛИНКА", "Калинка")
+expect not names_match("little", "Mary Had a Little Lamb")
+expect not names_match("Yelp", "Help")
+expect names_match("🎂", "🎂") and not names_match("?", "🎂")
+
+test "no song's name is taken for another's" (guessed: Song, wanted: Song) {
+  expect names_match(guessed.title, wanted.title) == (guessed == wanted)
+}
+
+test "each miss adds five seconds, but a blank guess or an accepted one adds none" {
+  var round = Round()
+  for at, name in ["Greensleeves", " ", "Brother John"] {
+    round.guess(Guess { name, time: 1000 * (at + 1) }, "Frère Jacques")
+  }
+
+  expect round.outcome is none and round.with_penalties(3000) == 13_000
+  round.give_up(9000)
+  round.accept_last_miss()
+  round.accept_last_miss()
+  expect round.outcome == :solved(3000) and round.with_penalties(3000) == 8000
+}
