@@ -59,7 +59,16 @@ hgroup p { margin-top: 0.5rem }
   border: 1px solid var(--border);
   border-radius: 18px;
   background: var(--card);
+  overflow-wrap: anywhere;
 }
+
+/* A round button sits in the middle of the ring, and is sized by it. */
+.round { width: 17cqw; height: 17cqw; padding: 0; border-radius: 50% }
+.round.primary { box-shadow: 0 0 3rem #f5c04a40 }
+.round svg { width: 38%; height: 38%; fill: currentColor }
+.buzzer { width: 26cqw; height: 26cqw; font-size: 4.2cqw; font-weight: 600; line-height: 1.15; white-space: normal }
+
+.clock { font-size: 3.25rem; font-weight: 300; line-height: 1; font-variant-numeric: tabular-nums }
 
 fieldset.bare { display: grid; gap: 1.25rem; margin: 0; padding: 0; border: 0 }
 fieldset.bare:disabled { opacity: 0.5 }

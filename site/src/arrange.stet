@@ -1,14 +1,24 @@
-// The screen where the player arranges a reveal, and previews it.
+// The screen where the player arranges a reveal, previews it and sends it.
 import ./controls { PlayButton }
 import ./picture { picture_of }
 import ./plan { Plan, clock_text, fewest_seconds, most_seconds }
 import ./player { player }
+import ./puzzle { Puzzle }
 import ./ring { Ring }
+import ./share { Share }
 import ./studio
 import ./timeline { Timeline }
 import ./weave { Weave }
 
-pub view Arrange(weave: Weave) {
+pub view Arrange(weave: Weave, on.name) {
+  live puzzle = Puzzle {
+    title: studio.sheet.title,
+    tune: weave.tune,
+    seed: studio.seed,
+    destination: studio.destination,
+    plan: studio.plan,
+  }
+
   live preview = player(weave, studio.destination, :revealing(studio.plan))
 
   <div class="stage">
@@ -48,6 +58,7 @@ pub view Arrange(weave: Weave) {
         time={@preview.elapsed}
         on.arrange={studio.arrange(value)}
       />
+      <Share puzzle={@puzzle} on.name={on.name()}/>
     </section>
   </div>
 }

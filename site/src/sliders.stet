@@ -1,4 +1,5 @@
 // The three sliders that separate the decoys, each with a choice of where it takes them.
+import ./controls { Choice }
 import ./separation { Cue, Destination, Direction, Instrument, Percent, Separation, Side, describe }
 
 pub view Sliders(edit apart: Separation, destination: Destination, on.choose: Destination) {
@@ -47,8 +48,4 @@ view Choices(cue: Cue, destination: Destination, on.choose: Destination) {
       }
     }
   </div>
-}
-
-view Choice(name: Str, is_chosen: Bool, ...button) {
-  <button type="button" class="small" aria-pressed={is_chosen} ...>{name}</button>
 }

@@ -42,7 +42,7 @@ pub view Workshop() {
       match (@open_tab, studio.weave) {
         (:write, _) => <Write on.done={@open_tab = :listen}/>
         (_, none) => <TooShort on.write={@open_tab = :write}/>
-        (:arrange, some(weave)) => <Arrange weave={weave}/>
+        (:arrange, some(weave)) => <Arrange weave={weave} on.name={@open_tab = :write}/>
         (:listen, some(weave)) => <Listen
           weave={weave}
           destination={studio.destination}

@@ -1,0 +1,111 @@
+import test_tabs { BrowserTab, css, open_tab }
+import ./helpers { FakeSpeaker, listen_for, sounds_heard }
+import ./speaker { Speaker }
+
+with test_tabs, Speaker = FakeSpeaker {}
+
+fn arranged() -> BrowserTab {
+  tab = open_tab("/")
+  for control in ["bell", "New decoys", "Write a tune", "Ode to Joy", "Challenge a friend"] {
+    tab.click(control)
+  }
+
+  tab.type("Length of the reveal", "20")
+  tab
+}
+
+// The clock starts with the first sound, 60 ms after the press, so it shows a little under `time`.
+fn stopped_after(time: Duration) -> BrowserTab {
+  tab = arranged()
+  tab.click("Let them play here")
+  tab.click("Start")
+  listen_for(time)
+  tab.click("I know it!")
+  tab
+}
+
+fn guess(tab: BrowserTab, name: Str) {
+  tab.type("Its name", name)
+  tab.press("enter")
+}
+
+test "a friend who opens the link hears what was previewed, and isn't shown the answer" {
+  tab = arranged()
+  tab.click("Play")
+  listen_for(10s)
+  tab.click("Pause")
+  previewed = sounds_heard()
+  tab.click("Copy the link")
+  (_, code) = (tab.copied() else "").cut('#')
+
+  friend = open_tab("/#{code else ""}", browser: "phone")
+  friend.click("Start")
+  listen_for(10s)
+  expect sounds_heard() == previewed + previewed
+  friend.click("I know it!")
+  expect not friend.screen().contains("Joy")
+  friend.click("Show me the answer")
+  expect friend.screen().contains("Ode to Joy") and friend.count(css(".clock")) == 0
+}
+
+test "a right guess ends with the time at which the clock was stopped" {
+  tab = stopped_after(10s)
+  listen_for(3s)
+  guess(tab, "ode to joy")
+  expect tab.texts(css(".clock")) == ["0:09.9"]
+  expect tab.texts(css(".reading")) == ["4 semitones higher", "49% bell", "66% right"]
+  tab.click("Copy my time")
+  expect tab.copied() == "I found your hidden tune in 0:09.9."
+
+  before = sounds_heard().size
+  tab.click("As you stopped it")
+  listen_for(1s)
+  expect sounds_heard()[before + 1].pan == 66
+}
+
+test "a wrong guess costs five seconds, and doesn't move the reveal on" {
+  tab = stopped_after(3s)
+  guess(tab, "Yesterday")
+  tab.press("enter")
+  expect tab.is_visible("It isn’t “Yesterday”. That added 5 seconds.")
+  expect tab.texts(css(".clock")) == ["0:07.9"]
+  tab.click("Keep listening")
+  listen_for(1s)
+  tab.click("I know it!")
+  guess(tab, "Ode to Joy")
+  expect tab.texts(css(".clock")) == ["0:08.8"]
+  expect tab.is_visible("That’s 0:03.8 of listening, and 1 wrong guess.")
+  expect tab.texts(css(".reading")) == ["same register", "same instrument", "15% right"]
+}
+
+test "a friend who knew it by another name can count that as right" {
+  tab = stopped_after(2s)
+  guess(tab, "Beethoven's Ninth")
+  tab.click("Show me the answer")
+  tab.click("Count it as right")
+  expect tab.texts(css(".clock")) == ["0:01.9"]
+}
+
+test "going back in mid-round stops the sound" {
+  tab = stopped_after(1s)
+  tab.click("Keep listening")
+  tab.back()
+  expect Speaker.hush.calls.size == 2 and tab.is_visible("Write a tune")
+}
+
+test "a damaged link says so, and leads on to the rest of the page" {
+  tab = open_tab("/#AAEAAAEt")
+  expect tab.is_visible("This link has come unraveled.")
+  tab.click("Hide a tune of your own")
+  expect tab.is_visible("Write a tune")
+}
+
+test "a tune with no name can't be sent" {
+  tab = open_tab("/")
+  tab.click("Write a tune")
+  tab.type("Its name, for your friend to guess", " ")
+  tab.click("Challenge a friend")
+  expect not tab.is_visible("Copy the link")
+  tab.click("Name the tune")
+  expect tab.is_visible("Hide it")
+}
