@@ -37,15 +37,16 @@ main { max-width: 74rem; margin-inline: auto; padding: 1.25rem clamp(1rem, 3vw, 
 .masthead {
   display: flex;
   flex-wrap: wrap;
-  align-items: center;
+  align-items: baseline;
   justify-content: space-between;
-  gap: 0.75rem 2rem;
+  gap: 0 2rem;
   margin-bottom: 1.5rem;
 }
 
 h1 { font-size: 1.6rem; font-weight: 400 }
 h1 em { color: var(--tune) }
 h2 { font-family: var(--font-heading); font-size: 2rem; font-weight: 400; line-height: 1.15 }
+p { margin: 0 }
 hgroup p { margin-top: 0.5rem }
 
 /* A stage has the ring on one side and a panel of controls on the other. */
@@ -69,6 +70,9 @@ hgroup p { margin-top: 0.5rem }
 .buzzer { width: 26cqw; height: 26cqw; font-size: 4.2cqw; font-weight: 600; line-height: 1.15; white-space: normal }
 
 .clock { font-size: 3.25rem; font-weight: 300; line-height: 1; font-variant-numeric: tabular-nums }
+
+.spread { justify-content: space-between }
+.about { max-width: 44rem; margin: 1.25rem auto 0; font-size: 0.875rem; text-align: center }
 
 fieldset.bare { display: grid; gap: 1.25rem; margin: 0; padding: 0; border: 0 }
 fieldset.bare:disabled { opacity: 0.5 }

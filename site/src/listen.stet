@@ -31,13 +31,20 @@ pub view Listen(weave: Weave, destination: Destination, on.choose: Destination, 
       <fieldset class="bare" disabled={@is_alone} aria-label="Separation">
         <Sliders apart={edit @apart} destination={destination} on.choose={on.choose(value)}/>
       </fieldset>
-      <div class="row">
+      <div class="row spread">
         <label><input type="checkbox" role="switch" checked={edit @is_alone}/>"Tune alone"</label>
-        <button class="end small" on.click={on.reweave()}>"New decoys"</button>
-        <button class="small" disabled={@looper.apart == concealed} on.click={conceal()}>
-          "Hide it again"
-        </button>
+        <div class="row">
+          <button class="small" on.click={on.reweave()}>"New decoys"</button>
+          <button class="small" disabled={@looper.apart == concealed} on.click={conceal()}>
+            "Hide it again"
+          </button>
+        </div>
       </div>
     </section>
   </div>
+  <p class="about muted">
+    "Your ear joins sounds that are alike into one stream, so the decoys pass for part of the tune. "
+    "Set them apart, and the stream splits in two, just as the braid does: gold for the tune and blue for its decoys. "
+    "Position works best on headphones."
+  </p>
 }

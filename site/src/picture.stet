@@ -31,14 +31,18 @@ pub fn picture_of(weave: Weave, apart: Separation, destination: Destination) -> 
   }
 
   openness = openness_of(apart)
-  outward = if destination.direction == :higher { 1 } else { -1 }
   rightward = if destination.side == :right { 1 } else { -1 }
-  register = outward * farthest_lift * apart.pitch / 100
+
+  // Whichever strand is the higher moves outward, which keeps the middle clear for a button.
+  gap = farthest_lift * apart.pitch / 100
+  (tune_base, decoy_base) = if destination.direction == :higher { (0, gap) } else { (gap, 0) }
   Picture {
     openness,
-    tune: Strand { lifts: weave.tune.notes.map(note => lift_of(note.pitch, weave.tune, openness)) },
+    tune: Strand {
+      lifts: weave.tune.notes.map(note => tune_base + lift_of(note.pitch, weave.tune, openness)),
+    },
     decoys: Strand {
-      lifts: weave.decoys.map(decoy => register + lift_of(decoy, weave.tune, openness)),
+      lifts: weave.decoys.map(decoy => decoy_base + lift_of(decoy, weave.tune, openness)),
       shift: rightward * farthest_shift * apart.position / 100,
       pointedness: apart.tone,
     },

@@ -22,6 +22,8 @@ test "the decoys are drawn toward their destination" {
   apart = Separation { pitch: 50, tone: 10, position: 25 }
   expect picture_of(weave, apart, Destination {}).decoys
     == Strand { lifts: [38, 38, 38, 38], shift: 12, pointedness: 10 }
-  expect picture_of(weave, apart, Destination { direction: :lower, side: :left }).decoys
-    == Strand { lifts: [-38, -38, -38, -38], shift: -12, pointedness: 10 }
+
+  opposite = picture_of(weave, apart, Destination { direction: :lower, side: :left })
+  expect opposite.decoys == Strand { lifts: [0, 0, 0, 0], shift: -12, pointedness: 10 }
+  expect opposite.tune == Strand { lifts: [38, 38, 38, 38] }
 }

@@ -8,4 +8,4 @@
 label { grid-area: name; font-weight: 600; font-size: 1rem }
 .reading { grid-area: reading; color: var(--decoy); font-size: 0.875rem }
 .segmented { grid-area: choices }
-input { grid-area: slider; width: 100%; margin-top: 0.5rem; --primary-text: var(--decoy); --primary: var(--decoy) }
+input { grid-area: slider; width: 100%; margin-top: 0.5rem }

@@ -8,4 +8,4 @@ svg { grid-column: 1 / -1; width: calc(100% - 32px); height: 1.6rem; margin: 0.4
 polygon { fill: var(--decoy); fill-opacity: 0.3 }
 line { stroke: var(--foreground); stroke-width: 2; vector-effect: non-scaling-stroke }
 
-.span { grid-column: 1 / -1; --primary: var(--decoy); --primary-text: var(--decoy) }
+.span { grid-column: 1 / -1 }
