@@ -7,12 +7,14 @@ import ./player { player }
 import ./roll { Roll }
 import ./sheet { Nudge }
 import ./studio
+import ./tapper { Tapper }
 import ./tune { fewest_notes, length_name, pitch_name }
 import ./weave { Weave }
 
 pub view Composer() {
   var listener = shortcuts.Listener()
   var sounding: Int? = none
+  var is_tapping = false
 
   fn press(key: KeyEvent) {
     editor.run(@listener.press(key, editor.shortcut_list) else return)
@@ -20,11 +22,14 @@ pub view Composer() {
 
   <section class="panel composer" aria-label="The tune" on.keydown={press(event)}>
     <div class="row">
-      if studio.weave is some(weave) {
+      if studio.weave is some(weave) and not @is_tapping {
         <Playback weave={weave} sounding={edit @sounding}/>
       } else {
         <button class="small" disabled><Icon name={icons.play}/>"Hear it"</button>
       }
+      <button class="small" disabled={studio.weave is none} on.click={@is_tapping = true}>
+        "Tap the rhythm"
+      </button>
       <p class="muted" role="status">{summary()}</p>
       <div class="tools end">
         <Tool command={:undo}>"Undo"</Tool>
@@ -39,6 +44,16 @@ pub view Composer() {
     <NoteTools/>
     <Piano on.play={editor.add_note(value)}/>
   </section>
+
+  // If another tab changes the number of notes, the key starts the tapping over.
+  if @is_tapping and studio.weave is not none {
+    <Tapper
+      key={studio.sheet.notes.size}
+      sheet={studio.sheet}
+      on.finish={studio.revise(value)}
+      on.close={@is_tapping = false}
+    />
+  }
 }
 
 view NoteTools() {

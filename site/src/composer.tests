@@ -94,3 +94,20 @@ test "a note is dragged to another pitch, as one step to undo" {
   tab.click("Undo")
   expect notes_in(tab) == "E4"
 }
+
+test "tapping sets the lengths and the tempo, unless it's canceled" {
+  tab = written("C4 D4 E4 G4")
+  for control in ["Hear it", "Tap the rhythm", "Tap", "Tap", "Cancel"] { tab.click(control) }
+  expect tab.value("Tempo") == "180" and Speaker.hush.calls.size == 1
+
+  before = sounds_heard().size
+  tab.click("Tap the rhythm")
+  for gap in [600ms, 300ms, 600ms, 1800ms, 0ms] {
+    tab.click("Tap")
+    listen_for(gap)
+  }
+
+  expect sounds_heard()[before..].map(sound => sound.pitch) == [60, 62, 64, 67]
+  expect tab.is_visible("Note 2: D4, length ½") and tab.is_visible("Note 4: G4, length 3")
+  expect tab.value("Tempo") == "100" and tab.count(css("dialog")) == 0
+}

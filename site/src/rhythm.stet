@@ -1,0 +1,26 @@
+// Works out a tune's rhythm and tempo from the way that it was tapped.
+import ./sheet { Sheet }
+import ./tune { fastest_tempo, slowest_tempo }
+
+// There's a tap for each note, and one more to end the last. They're in milliseconds.
+pub fn with_rhythm(take sheet: Sheet, taps: [Int]) -> Sheet {
+  require taps.size == sheet.notes.size + 1 and taps.size >= 2
+
+  gaps = List.filled_by(sheet.notes.size, at => max(1, taps[at + 1] - taps[at]))
+  tempo = tempo_of(gaps.sorted()[gaps.size / 2])
+  for at, gap in gaps {
+    sheet.notes[at].length = (F64(gap) * tempo / 30_000.0).round().to_int_clamped(1, 8)
+  }
+
+  // The tempo's slider moves in fives.
+  sheet.tempo = ((tempo / 5.0).round() * 5.0).to_int_clamped(slowest_tempo, fastest_tempo)
+  sheet
+}
+
+// The usual gap is taken for a beat, unless that would be too fast or too slow.
+fn tempo_of(usual_gap: Int) -> F64 {
+  var tempo = 60_000.0 / F64(usual_gap)
+  while tempo > F64(fastest_tempo) { tempo /= 2.0 }
+  while tempo < F64(slowest_tempo) { tempo *= 2.0 }
+  tempo
+}
