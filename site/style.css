@@ -10,21 +10,18 @@
   --decoy: #5ccbe0;
   --woven: #c3b5f5;
 
-  --background: #13112a;
-  --foreground: #f1eefc;
-  --card: #1c1939;
-  --popover: #252149;
-  --muted: #252149;
-  --muted-foreground: #b0a9d2;
-  --secondary: #2c2755;
-  --accent: #332d63;
-  --border: #37325f;
-  --input: #857eb3;
-  --sidebar: #1c1939;
-  --selected: #332d63;
-  --destructive: #ff9d94;
+  /* On a screen the page is always dark, and these turn the palette's dark grays to indigo. */
+  --background: light-dark(#fff, #13112a);
+  --foreground: light-dark(#13112a, #f1eefc);
+  --card: light-dark(#fff, #1c1939);
+  --popover: light-dark(#fff, #252149);
+  --muted: light-dark(#f7f5ff, #252149);
+  --muted-foreground: light-dark(#4b4575, #b0a9d2);
+  --secondary: light-dark(#f7f5ff, #292450);
+  --accent: light-dark(#f7f5ff, #2d2858);
+  --border: light-dark(#ddd8f0, #37325f);
+  --input: light-dark(#6b6499, #857eb3);
   --primary: #f5c04a;
-  --primary-text: #f5c04a;
   --primary-foreground: #231a02;
 
   --radius: 10px;
@@ -72,7 +69,7 @@ hgroup p { margin-top: 0.5rem }
 .clock { font-size: 3.25rem; font-weight: 300; line-height: 1; font-variant-numeric: tabular-nums }
 
 .spread { justify-content: space-between }
-.about { max-width: 44rem; margin: 1.25rem auto 0; font-size: 0.875rem; text-align: center }
+.about { max-width: 44rem; margin: 1.25rem auto 0; font-size: 0.875rem; text-align: center; text-wrap: balance }
 
 fieldset.bare { display: grid; gap: 1.25rem; margin: 0; padding: 0; border: 0 }
 fieldset.bare:disabled { opacity: 0.5 }
