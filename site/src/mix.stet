@@ -65,3 +65,11 @@ pub fn sound_at(weave: Weave, step: Size, apart: Separation, destination: Destin
 pub proof fn steps_are_in_order(tune: Tune, step: u32) {
   claim start_of(tune, step) < start_of(tune, Int(step) + 1)
 }
+
+// On every lap, the time from a note to the next is the length that was entered, to the
+// millisecond.
+pub proof fn notes_keep_their_rhythm(tune: Tune, count: u32) {
+  spec gap = start_of(tune, 2 * Int(count) + 2) - start_of(tune, 2 * Int(count))
+  spec entered = tune.notes[count % tune.notes.size].length * 30_000 / tune.tempo
+  claim entered <= gap <= entered + 1
+}
