@@ -43,6 +43,9 @@ test "a preview follows the plan, and can be rewound" {
   expect again.pitch == first.pitch + 1
   expect tab.texts(role(:timer)) == ["0:08.9"]
 
+  // That's 8.92 seconds by the fake's clock, out of 20.
+  expect tab.attribute(css(".lane:first-of-type line"), "x1") == "44.6"
+
   tab.click("Rewind")
   expect tab.is_visible("Preview") and tab.is_visible("Play")
 }

@@ -109,3 +109,37 @@ test "a tune with no name can't be sent" {
   tab.click("Name the tune")
   expect tab.is_visible("Hide it")
 }
+
+// Returns the words and the threads that a friend sees after listening to a song for a while.
+fn seen_by_friend(song: Str, time: Duration) -> List<Text?> {
+  tab = open_tab("/", browser: "{song} for {time}")
+  for control in ["Write a tune", song, "Challenge a friend", "Let them play here", "Start"] {
+    tab.click(control)
+  }
+
+  listen_for(time)
+  tab.click("I know it!")
+  [
+    tab.texts(css("main")).join(""),
+    tab.attribute(css(".tune path:first-of-type"), "d"),
+    tab.attribute(css(".decoys path:first-of-type"), "d"),
+  ]
+}
+
+test "two songs of fourteen notes look the same to a friend until the decoys start to move" {
+  (first, second) = ("Frère Jacques", "Twinkle, Twinkle, Little Star")
+  expect seen_by_friend(first, 4s) == seen_by_friend(second, 4s)
+  expect seen_by_friend(first, 8s) != seen_by_friend(second, 8s)
+}
+
+test "afterward the tune can be heard hidden, or alone" {
+  tab = stopped_after(10s)
+  tab.click("Show me the answer")
+  before = sounds_heard().size
+  (choice, stride) = each(("Hidden", 2), ("Alone", 1))
+  tab.click(choice)
+  listen_for(2s)
+  sounds = sounds_heard()
+  expect List.filled_by(4, at => sounds[before + stride * at].pitch) == [71, 71, 72, 74]
+  expect sounds[before..].all(sound => sound.pan == 0 and sound.tone == :plain)
+}

@@ -127,3 +127,35 @@ test "new decoys leave the tune as it was" {
   expect every_other(pitches, 28) == jacques_pitches + jacques_pitches
   expect every_other(pitches, 14, from: 1) != every_other(pitches, 14, from: 29)
 }
+
+test "the bead that's lit is the one that's sounding" {
+  tab = open_tab("/")
+  tab.click("Play")
+
+  // The page sees the fake's clock one wait late. So it's 440 ms into the loop here, and then 640.
+  listen_for(600ms)
+  expect tab.count(css(".tune g:nth-of-type(2) .lit")) == 1
+  listen_for(200ms)
+  expect tab.count(css(".decoys g:nth-of-type(2) .lit")) == 1
+}
+
+test "the decoys are drawn on the side where they're heard" {
+  tab = open_tab("/")
+  for control in ["Write a tune", "Start afresh", "C4", "C4", "C4", "C4", "Hide it", "left"] {
+    tab.click(control)
+  }
+
+  tab.type("Position", "100")
+
+  // The first decoy is an eighth of the way round, at 212 / √2 each way, and then 48 to the left.
+  expect tab.attribute(css(".decoys g:first-of-type"), "transform")
+    == "translate(101.9 -149.9) rotate(45)"
+}
+
+test "a hidden tab keeps time though it's woken only once a second" {
+  tab = open_tab("/")
+  tab.click("Play")
+  tab.hide()
+  for _ in 0..4 { wait(1s) }
+  expect every_other(starts_heard(), 10) == List.filled_by(10, beat => beat * 60_000 / 170)
+}
