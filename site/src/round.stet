@@ -1,5 +1,4 @@
 // One friend's attempt at a puzzle: their guesses, and the time that they end with.
-import spelling
 import unicode
 
 pub const penalty_seconds = 5
@@ -42,8 +41,28 @@ fn names_match(guess: Str, title: Str) -> Bool {
   (guessed, wanted) = (plain_words(guess), plain_words(title))
   if wanted.is_empty() { return unicode.trim(guess) == unicode.trim(title) }
   most_slips = wanted.char_count() / 6
-  slips = spelling.distance(guessed.replace(" ", ""), wanted.replace(" ", ""), most_slips)
-  slips is not none or is_much_of(guessed, wanted) or is_much_of(wanted, guessed)
+  slips = slips_between(guessed.replace(" ", ""), wanted.replace(" ", ""))
+  slips <= most_slips or is_much_of(guessed, wanted) or is_much_of(wanted, guessed)
+}
+
+// The fewest letters to add, drop or change to turn one spelling into the other.
+fn slips_between(first: Str, second: Str) -> Int {
+  var letters = List<Char>()
+  for letter in second.chars { letters.push(letter) }
+
+  // This has the answer for the part of `first` that's been read, and each prefix of `second`.
+  var slips = List.filled_by(letters.size + 1, count => Int(count))
+  for typed in first.chars {
+    var next: List<Int> = [slips[0] + 1]
+    for at, letter in letters {
+      changed = slips[at] + (if typed == letter { 0 } else { 1 })
+      next.push(min(changed, min(slips[at + 1], next[at]) + 1))
+    }
+
+    slips = next
+  }
+
+  slips[letters.size]
 }
 
 fn is_much_of(part: Str, whole: Str) -> Bool {

@@ -1,5 +1,8 @@
 import ./songbook { Song }
 
+expect slips_between("kitten", "sitting") == 3 and slips_between("sitting", "kitten") == 3
+expect slips_between("", "lamb") == 4 and slips_between("lamb", "lamb") == 0
+
 expect names_match("frere jaques", "Frère Jacques")
 expect names_match("twinkle twinkle", "Twinkle, Twinkle, Little Star")
 expect names_match("Happy birthday to you!", "Happy Birthday")
