@@ -78,6 +78,30 @@ test "a wrong guess costs five seconds, and doesn't move the reveal on" {
   expect tab.texts(css(".reading")) == ["same register", "same instrument", "15% right"]
 }
 
+// Names the tune `title`, and makes one guess at it when the clock shows 0:00.9.
+fn after_guessing(name: Str, title: Str) -> BrowserTab {
+  tab = open_tab("/")
+  tab.click("Write a tune")
+  tab.type("Its name, for your friend to guess", title)
+  for control in ["Challenge a friend", "Let them play here", "Start"] { tab.click(control) }
+  listen_for(1s)
+  tab.click("I know it!")
+  guess(tab, name)
+  tab
+}
+
+test "a longer name with a slip in it ends the round, and adds no seconds" {
+  tab = after_guessing("Old McDonald had a farm", "Old MacDonald")
+  expect tab.texts(css("h2")) == ["You found it. Old MacDonald"]
+  expect tab.texts(css(".clock")) == ["0:00.9"]
+}
+
+test "a name with another number in it adds five seconds" {
+  tab = after_guessing("Symphony No. 9", "Symphony No. 5")
+  expect tab.is_visible("It isn’t “Symphony No. 9”. That added 5 seconds.")
+  expect tab.texts(css(".clock")) == ["0:05.9"]
+}
+
 test "a friend who knew it by another name can count that as right" {
   tab = stopped_after(2s)
   guess(tab, "Beethoven's Ninth")
