@@ -1,3 +1,4 @@
+import random
 import ./songbook { Song }
 
 expect slips_between("kitten", "sitting") == 3 and slips_between("sitting", "kitten") == 3
@@ -44,4 +45,103 @@ test "each miss adds five seconds, but a blank guess or an accepted one adds non
   round.accept_last_miss()
   round.accept_last_miss()
   expect round.outcome == :solved(3000) and round.with_penalties(3000) == 8000
+}
+
+test "a slip anywhere in a title is forgiven, whichever end has words added" {
+  title = each(Song.all).title
+  for at, byte in title.bytes {
+    if byte is not 'a'..='z' { continue }
+    for slip in ["", "x", "x{Char(byte)}"] {
+      name = "{title[..at]}{slip}{title[at + 1..]}"
+      for guess in [name, "Oh, {name}", "{name} song", "Oh, {name} song"] {
+        expect names_match(guess, title)
+      }
+    }
+  }
+}
+
+test "a title with another number in it is another tune, wherever the number is" {
+  words = each(Song.all).title.words().list()
+  for at in 0..=words.size {
+    (before, after) = (words[..at].join(" "), words[at..].join(" "))
+    for guessed in [5, 9, 55, 59, 95] {
+      for wanted in [5, 59] {
+        expect names_match("{before} {guessed} {after}", "{before} {wanted} {after}")
+          == (guessed == wanted)
+      }
+    }
+  }
+}
+
+// The rest of this file is a slow model of the rule for guesses, which shares no code with it.
+data Word { typed: Text, plain: Text }
+
+// The words of a family are a few slips apart, so that many guesses are near the limit.
+const families: List<List<Word>> = [
+  family(["a", "Oh,", "go", "GOES"], ["a", "oh", "go", "goes"]),
+  family(["Frère", "frere's", "freer", "ere"], ["frere", "freres", "freer", "ere"]),
+  family(["Mac", "Mc", "Mac,a", "MacGo"], ["mac", "mc", "maca", "macgo"]),
+  family(["Ёлка", "ёлки", "ЕЛЬ", "ёлочка"], ["елка", "елки", "ель", "елочка"]),
+  family(["5", "9", "59th", "95th"], ["5", "9", "59th", "95th"]),
+]
+
+fn family(typed: [Str], plain: [Str]) -> List<Word> {
+  List.filled_by(typed.size, at => Word { typed: typed[at], plain: plain[at] })
+}
+
+test "guesses are judged as the model judges them" (seed: u64) {
+  var rng = random.new(seed)
+  for _ in 0..20 {
+    var guess = List<Word>(), title = List<Word>()
+    for _ in 0..=rng.below(6) {
+      words = families[rng.below(families.size)]
+      (word, relative) = (words[rng.below(words.size)], words[rng.below(words.size)])
+      if rng.below(5) > 0 { title.push(word) }
+      if rng.below(5) > 0 {
+        guess.push(if rng.below(2) == 0 { word } else { relative })
+      }
+    }
+
+    // A title with no words has a rule of its own.
+    if title.is_empty() { continue }
+    expect names_match(as_typed(guess), as_typed(title)) == model_is_right(guess, title)
+  }
+}
+
+fn as_typed(words: [Word]) -> Text { words.map(word => word.typed).join(" ") }
+
+fn spelled(words: [Word], between: Str) -> List<Char> {
+  var characters = List<Char>()
+  for character in words.map(word => word.plain).join(between).chars { characters.push(character) }
+  characters
+}
+
+fn model_is_right(guess: [Word], title: [Word]) -> Bool {
+  for guess_from in 0..guess.size {
+    for guess_to in guess_from + 1..=guess.size {
+      for title_from in 0..title.size {
+        for title_to in title_from + 1..=title.size {
+          if guess_from > 0 and title_from > 0 { continue }
+          if guess_to < guess.size and title_to < title.size { continue }
+          (guessed, wanted) = (guess[guess_from..guess_to], title[title_from..title_to])
+          if 2 * spelled(guessed, " ").size < spelled(guess, " ").size { continue }
+          if 2 * spelled(wanted, " ").size < spelled(title, " ").size { continue }
+          (first, second) = (spelled(guessed, ""), spelled(wanted, ""))
+          if first.filter(it => it.is_digit()) != second.filter(it => it.is_digit()) { continue }
+          if model_is_within(first, second, spelled(wanted, " ").size / 6) { return true }
+        }
+      }
+    }
+  }
+
+  false
+}
+
+fn model_is_within(first: [Char], second: [Char], slips: Int) -> Bool {
+  if first.is_empty() or second.is_empty() { return first.size + second.size <= slips }
+  if first[0] == second[0] { return model_is_within(first[1..], second[1..], slips) }
+  if slips == 0 { return false }
+  model_is_within(first[1..], second, slips - 1)
+    or model_is_within(first, second[1..], slips - 1)
+    or model_is_within(first[1..], second[1..], slips - 1)
 }
