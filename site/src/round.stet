@@ -15,6 +15,11 @@ pub fn Round.new() -> Round { Round {} }
 pub fn Round.guess(edit self, guess: Guess, title: Str) {
   claim if old @outcome is not none { identical(self, old self) }
 
+  // A tune's own title is always right, and adds no seconds.
+  claim if old @outcome is none and guess.name == title and not title.is_blank() {
+    @outcome == :solved(guess.time) and @misses == old @misses
+  }
+
   if @outcome is not none or guess.name.is_blank() { return }
   if names_match(guess.name, title) { @outcome = :solved(guess.time) } else { @misses.push(guess) }
 }
@@ -35,14 +40,53 @@ pub fn Round.accept_last_miss(edit self) {
 
 pub fn Round.with_penalties(self, time: Int) -> Int { time + @misses.size * penalty_seconds * 1000 }
 
-// A guess needn't be exact. It can have a slip in every six letters, or be a good part of the
-// title, or add a little to it.
+// A guess needn't be exact. It's right if much of it is spelled nearly like much of the title.
 fn names_match(guess: Str, title: Str) -> Bool {
-  (guessed, wanted) = (plain_words(guess), plain_words(title))
-  if wanted.is_empty() { return unicode.trim(guess) == unicode.trim(title) }
-  most_slips = wanted.char_count() / 6
-  slips = slips_between(guessed.replace(" ", ""), wanted.replace(" ", ""))
-  slips <= most_slips or is_much_of(guessed, wanted) or is_much_of(wanted, guessed)
+  // A title with no letters or digits has no runs, so only this can match it.
+  if unicode.trim(guess) == unicode.trim(title) { return true }
+
+  title_runs = long_runs(title)
+  long_runs(guess).any(guessed => title_runs.any(wanted => runs_match(guessed, wanted)))
+}
+
+// Some words in a row from a name.
+data Run {
+  spelling: Text,  // This has no spaces.
+  digits: List<Int>,
+  length: Int,  // This is in characters, with one space between words.
+  starts_name: Bool,
+  ends_name: Bool,
+}
+
+// The runs that are at least half as long as the name.
+fn long_runs(name: Str) -> List<Run> {
+  plain = plain_words(name)
+  (words, name_length) = (plain.words().list(), plain.char_count())
+  var runs = List<Run>()
+  for from in 0..words.size {
+    for to in from + 1..=words.size {
+      text = words[from..to].join(" ")
+      length = text.char_count()
+      if 2 * length < name_length { continue }
+      runs.push(Run {
+        spelling: text.replace(" ", ""),
+        digits: digits_in(text),
+        length,
+        starts_name: from == 0,
+        ends_name: to == words.size,
+      })
+    }
+  }
+
+  runs
+}
+
+fn runs_match(guessed: Run, wanted: Run) -> Bool {
+  // Names that both have words left over at one end differ there, like "Let It Go" and "Let It Be".
+  (guessed.starts_name or wanted.starts_name)
+    and (guessed.ends_name or wanted.ends_name)
+    and guessed.digits == wanted.digits
+    and slips_between(guessed.spelling, wanted.spelling) <= wanted.length / 6
 }
 
 // The fewest letters to add, drop or change to turn one spelling into the other.
@@ -65,8 +109,13 @@ fn slips_between(first: Str, second: Str) -> Int {
   slips[letters.size]
 }
 
-fn is_much_of(part: Str, whole: Str) -> Bool {
-  " {whole} ".contains(" {part} ") and 2 * part.size >= whole.size
+fn digits_in(text: Str) -> List<Int> {
+  var digits = List<Int>()
+  for character in text.chars {
+    if unicode.digit_value(character) is some(digit) { digits.push(digit) }
+  }
+
+  digits
 }
 
 // Drops case, accents and punctuation.

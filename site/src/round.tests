@@ -10,6 +10,10 @@ expect names_match("Happy birthday to you!", "Happy Birthday")
 expect names_match("old mcdonald", "Old MacDonald")
 expect names_match("when the saints", "When the Saints Go Marching In")
 expect names_match("КАЛИНКА", "Калинка")
+
+expect names_match("交響曲第５番", "交響曲第5番")
+  and not names_match("交響曲第９番", "交響曲第５番")
+
 expect not names_match("little", "Mary Had a Little Lamb")
 expect not names_match("Yelp", "Help")
 expect names_match("🎂", "🎂") and not names_match("?", "🎂")
