@@ -1,4 +1,4 @@
-import test_tabs { BrowserTab, css, open_tab }
+import test_tabs { BrowserTab, css, open_tab, wait }
 import ./helpers { FakeSpeaker, every_other, listen_for, sounds_heard, starts_heard }
 import ./speaker { Speaker }
 
@@ -110,4 +110,23 @@ test "tapping sets the lengths and the tempo, unless it's canceled" {
   expect sounds_heard()[before..].map(sound => sound.pitch) == [60, 62, 64, 67]
   expect tab.is_visible("Note 2: D4, length ½") and tab.is_visible("Note 4: G4, length 3")
   expect tab.value("Tempo") == "100" and tab.count(css("dialog")) == 0
+}
+
+test "a dotted rhythm plays back as it was tapped" {
+  tab = written("C4 F4 F4 F4 C4 G4 E4 F4")
+  tab.click("Tap the rhythm")
+  for gap in [600ms, 450ms, 150ms, 1200ms, 600ms, 450ms, 150ms, 1200ms, 0ms] {
+    tab.click("Tap")
+    wait(gap)
+  }
+
+  expect tab.value("Tempo") == "200" and notes_in(tab) == "C4 F4 F4 F4 C4 G4 E4 F4"
+  expect tab.is_visible("Note 2: F4, length 1½") and tab.is_visible("Note 3: F4, length ½")
+
+  before = sounds_heard().size
+  for control in ["Hide it", "Play"] { tab.click(control) }
+  listen_for(5s)
+  starts = every_other(starts_heard()[before..], 9)
+  expect starts.map(start => start - starts[0])
+    == [0, 600, 1050, 1200, 2400, 3000, 3450, 3600, 4800]
 }
