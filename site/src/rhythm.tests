@@ -1,5 +1,7 @@
+import random
+import ./mix { start_of }
 import ./songbook { read_notes }
-import ./tune { Note }
+import ./tune { Note, Tune }
 
 fn tapped(taps: [Int]) -> Sheet { with_rhythm(Sheet { notes: read_notes("C4 D4 E4") }, taps) }
 
@@ -25,4 +27,42 @@ test written {
   // The first of these has no skip, and the second is too fast to double.
   [620, 580, 310, 290, 600, 1200]            => (100, [2, 2, 1, 1, 2, 4])
   [400, 300, 100, 800, 400]                  => (150, [2, 2, 1, 4, 2])
+}
+
+// Notes of up to two beats, in quarter beats.
+type QuarterBeats = Int where 1 <= it <= 8
+type Figure = List<QuarterBeats> where it.size <= 22
+
+test "a rhythm in quarter beats, at any tempo up to 120, plays as it was tapped" (figure: Figure) {
+  // Most of the notes are one beat long, so that the beat is plain.
+  quarters = figure + List.filled(figure.size + 4, 4)
+  for tempo in 80..=120 by 5 {
+    taps = List.filled_by(quarters.size + 1, at => quarters[..at].sum() * 15_000 / tempo)
+    sheet = with_rhythm(Sheet { notes: read_notes("C4 ".repeat(quarters.size)) }, taps)
+    tune = Tune { notes: sheet.notes, tempo: sheet.tempo }
+    expect List.filled_by(taps.size, at => start_of(tune, 2 * at)) == taps
+  }
+}
+
+test "any tapping gets the nearest lengths, and only a skip doubles its tempo" (seed: u64) {
+  var rng = random.new(seed)
+  longest = 1 + rng.below(3000)
+  gaps = List.filled_by(1 + rng.below(8), _ => 1 + rng.below(longest))
+
+  // A beat lasts from 250 to 750 ms.
+  var beat = F64(gaps.sorted()[gaps.size / 2])
+  while beat < 250.0 { beat *= 2.0 }
+  while beat > 750.0 { beat /= 2.0 }
+  var expected = (12_000.0 / beat).round() * 5.0
+  if expected <= 120.0 and gaps.any(gap => F64(gap) * expected / 60_000.0 < 0.375) {
+    expected *= 2.0
+    beat /= 2.0
+  }
+
+  (tempo, lengths) = written(gaps)
+  expect F64(tempo) == expected
+  for at, gap in gaps {
+    errors = List.filled_by(9, length => (F64(length) * beat / 2.0 - F64(gap)).abs())
+    expect errors[1..].all(error => errors[lengths[at]] <= error)
+  }
 }
