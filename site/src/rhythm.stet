@@ -1,21 +1,36 @@
 // Works out a tune's rhythm and tempo from the way that it was tapped.
 import ./sheet { Sheet }
-import ./tune { fastest_tempo, slowest_tempo }
+import ./tune { Tempo, fastest_tempo, slowest_tempo }
 
 // There's a tap for each note, and one more to end the last. They're in milliseconds.
 pub fn with_rhythm(take sheet: Sheet, taps: [Int]) -> Sheet {
   require taps.size == sheet.notes.size + 1 and taps.size >= 2
 
+  // Tapping never changes a pitch, or the number of notes.
+  claim result.notes.size == old sheet.notes.size
+  claim every at, note in old sheet.notes { result.notes[at].pitch == note.pitch }
+
   gaps = List.filled_by(sheet.notes.size, at => max(1, taps[at + 1] - taps[at]))
-  tempo = tempo_of(gaps.sorted()[gaps.size / 2])
+  var tempo = tempo_of(gaps.sorted()[gaps.size / 2])
+
+  // The tempo's slider moves in fives.
+  sheet.tempo = ((tempo / 5.0).round() * 5.0).to_int_clamped(slowest_tempo, fastest_tempo)
+
+  // No note is shorter than half a beat, so a quarter beat can only be written at twice the tempo.
+  if 2 * sheet.tempo <= fastest_tempo and gaps.any(gap => is_skip(gap, sheet.tempo)) {
+    sheet.tempo *= 2
+    tempo *= 2.0
+  }
+
   for at, gap in gaps {
     sheet.notes[at].length = (F64(gap) * tempo / 30_000.0).round().to_int_clamped(1, 8)
   }
 
-  // The tempo's slider moves in fives.
-  sheet.tempo = ((tempo / 5.0).round() * 5.0).to_int_clamped(slowest_tempo, fastest_tempo)
   sheet
 }
+
+// A skip is under three eighths of a beat, and so nearer to a quarter beat than to a half.
+fn is_skip(gap: Int, tempo: Tempo) -> Bool { gap * tempo < 60_000 * 3 / 8 }
 
 // The usual gap is taken for a beat, unless that would be too fast or too slow.
 fn tempo_of(usual_gap: Int) -> F64 {

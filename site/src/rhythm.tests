@@ -29,13 +29,27 @@ test written {
   [400, 300, 100, 800, 400]                  => (150, [2, 2, 1, 4, 2])
 }
 
+// At tempo 100, three eighths of a beat are 225 ms.
+expect written([600, 600, 224]) == (200, [4, 4, 1])
+expect written([600, 600, 225]) == (100, [2, 2, 1])
+
+// With no skip in the tune, a beat and a quarter is rounded.
+expect written([937, 750, 750, 750, 750, 750]) == (80, [2, 2, 2, 2, 2, 2])
+
+// The tempo is rounded before it's doubled. These are tapped at 122.4, 122.7 and 102.6.
+expect written([490, 490, 120]) == (240, [4, 4, 1])
+expect written([489, 489, 120]) == (125, [2, 2, 1])
+expect written([585, 585, 150]) == (210, [4, 4, 1])
+
 // Notes of up to two beats, in quarter beats.
 type QuarterBeats = Int where 1 <= it <= 8
 type Figure = List<QuarterBeats> where it.size <= 22
 
 test "a rhythm in quarter beats, at any tempo up to 120, plays as it was tapped" (figure: Figure) {
-  // Most of the notes are one beat long, so that the beat is plain.
-  quarters = figure + List.filled(figure.size + 4, 4)
+  // Most of the notes are one beat long, so that the beat is plain. A figure that leaves the half
+  // beats is kept only if the tune has a skip.
+  var quarters = figure + List.filled(figure.size + 3, 4)
+  quarters.push(if figure.any(length => length % 2 == 1) { 1 } else { 4 })
   for tempo in 80..=120 by 5 {
     taps = List.filled_by(quarters.size + 1, at => quarters[..at].sum() * 15_000 / tempo)
     sheet = with_rhythm(Sheet { notes: read_notes("C4 ".repeat(quarters.size)) }, taps)
