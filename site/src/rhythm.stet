@@ -11,19 +11,19 @@ pub fn with_rhythm(take sheet: Sheet, taps: [Int]) -> Sheet {
   claim every at, note in old sheet.notes { result.notes[at].pitch == note.pitch }
 
   gaps = List.filled_by(sheet.notes.size, at => max(1, taps[at + 1] - taps[at]))
-  var tempo = tempo_of(gaps.sorted()[gaps.size / 2])
+  var pace = tempo_of(gaps.sorted()[gaps.size / 2])
 
-  // The tempo's slider moves in fives.
-  sheet.tempo = ((tempo / 5.0).round() * 5.0).to_int_clamped(slowest_tempo, fastest_tempo)
+  // The tempo's slider moves in fives, but lengths are measured at the pace that was tapped.
+  sheet.tempo = ((pace / 5.0).round() * 5.0).to_int_clamped(slowest_tempo, fastest_tempo)
 
   // No note is shorter than half a beat, so a quarter beat can only be written at twice the tempo.
   if 2 * sheet.tempo <= fastest_tempo and gaps.any(gap => is_skip(gap, sheet.tempo)) {
     sheet.tempo *= 2
-    tempo *= 2.0
+    pace *= 2.0
   }
 
   for at, gap in gaps {
-    sheet.notes[at].length = (F64(gap) * tempo / 30_000.0).round().to_int_clamped(1, 8)
+    sheet.notes[at].length = (F64(gap) * pace / 30_000.0).round().to_int_clamped(1, 8)
   }
 
   sheet
