@@ -1,5 +1,5 @@
 import test_tabs { BrowserTab, css, open_tab }
-import ./helpers { FakeSpeaker, listen_for, sounds_heard }
+import ./helpers { FakeSpeaker, every_other, listen_for, sounds_heard, starts_heard }
 import ./speaker { Speaker }
 
 with test_tabs, Speaker = FakeSpeaker {}
@@ -46,6 +46,42 @@ test "a friend who opens the link hears what was previewed, and isn't shown the 
   expect not friend.screen().contains("Joy")
   friend.click("Show me the answer")
   expect friend.screen().contains("Ode to Joy") and friend.count(css(".clock")) == 0
+}
+
+// This has "B4 B4 C5 D5:3 C5:1 A4 G4:4" at tempo 200, so a lap takes 2.4 seconds. The decoys go
+// left from 4.5 to 10.5 seconds, lower from 6 to 12, and turn to a reed all at once at 9.
+const sent_link = "/#yv4BAQAPKFABPDwBHkYByAdZWWFyYEk7T2RlIHRvIEpveQE"
+
+test "a link that was already sent plays as it did, to beyond the end of its reveal" {
+  friend = open_tab(sent_link)
+  friend.click("Start")
+  listen_for(20s)
+  sounds = sounds_heard()
+  for lap in 0..8 {
+    notes = every_other(sounds, 7, from: 14 * lap)
+    expect notes.map(note => note.pitch) == [71, 71, 72, 74, 72, 69, 67]
+    expect notes.all(note => note.tone == :plain and note.pan == 0)
+    expect starts_heard()[14 * lap..][..14].map(start => start - 2400 * lap)
+      == [0, 150, 300, 450, 600, 750, 900, 1125, 1350, 1425, 1500, 1650, 1800, 2100]
+  }
+
+  hidden = every_other(sounds, 7, from: 1)
+  expect hidden.map(decoy => decoy.pitch) == [72, 69, 67, 69, 74, 71, 72]
+  expect hidden.all(decoy => decoy.tone == :plain and decoy.pan == 0)
+
+  // The fourth lap's decoys start from 7.35 to 9.3 seconds.
+  moving = every_other(sounds, 7, from: 43)
+  expect moving.map(decoy => decoy.pitch) == [66, 62, 59, 59, 63, 59, 58]
+  expect moving.map(decoy => decoy.pan) == [-47, -52, -57, -63, -68, -72, -80]
+  expect moving[..6].all(decoy => decoy.tone == :plain) and moving[6].tone == :blend(:reed, 100)
+
+  moved = every_other(sounds, 7, from: 99)
+  expect moved.map(decoy => decoy.pitch) == [48, 45, 43, 45, 50, 47, 48]
+  expect moved.all(decoy => decoy.tone == :blend(:reed, 100) and decoy.pan == -100)
+
+  friend.click("I know it!")
+  guess(friend, "Ode to Joy")
+  expect friend.texts(css("h2")) == ["You found it. Ode to Joy"]
 }
 
 test "a right guess ends with the time at which the clock was stopped" {

@@ -1,4 +1,8 @@
+import codec
+import random
+import sha256
 import ./songbook { Song, read_notes }
+import ./tune { Note }
 
 fn tune_of(notation: Str) -> Tune { Tune { notes: read_notes(notation), tempo: 120 } }
 
@@ -17,6 +21,43 @@ test "a seed repeats its decoys, and another seed changes them" {
   tune = Song.joy.tune()
   expect Weave(tune, 1).decoys == Weave(tune, 1).decoys
   expect Weave(tune, 1).decoys != Weave(tune, 2).decoys
+}
+
+// A link carries only its seed, so these two tests have the decoys that links already sent are
+// heard with. To choose decoys in another way, give links a new version, and keep this way for the
+// old.
+test "the songs keep the decoys that they were sent with" {
+  expect Song.all.map(song => Weave(song.tune(), 1).decoys) == [
+    [70, 72, 70, 67, 69, 65, 72, 70, 67, 69, 67, 65, 69, 67],
+    [65, 69, 65, 62, 65, 64, 62, 64, 62, 60, 67, 65, 67, 62],
+    [72, 69, 67, 69, 71, 67, 74, 71, 69, 71, 67, 69, 72, 71, 74],
+    [67, 66, 67, 69, 62, 67, 64, 66, 67, 64, 66, 69],
+    [72, 71, 72, 67, 69, 67, 74, 71, 72, 67, 69, 71, 69],
+    [70, 67, 65, 67, 65, 67, 65, 69, 70, 65, 67],
+    [65, 62, 60, 62, 67, 60, 62, 64, 67, 62, 64, 62, 65, 67, 65, 67],
+    [69, 71, 69, 67, 66, 67, 64, 66, 64, 66, 64, 71, 69],
+  ]
+}
+
+// The songs never reach some of the costs, such as that of an echo.
+test "tunes of every range and size keep the decoys that they were sent with" {
+  var rng = random.new(1)
+  var decoys = List<u8>()
+  for span in 0..=24 {
+    for size in 4..=48 {
+      lowest = 60 + rng.below(25 - span)
+      var notes = List<Note>()
+      for _ in 0..size {
+        notes.push(Note { pitch: lowest + rng.below(span + 1), length: 2 })
+      }
+
+      weave = Weave(Tune { notes, tempo: 120 }, u16(rng.below(65_536)))
+      decoys.extend(weave.decoys.map(decoy => u8(decoy)))
+    }
+  }
+
+  expect codec.hex(sha256.sha256(decoys))
+    == "00e7d7e68c24ce3ef2ee68e473a5f9618db7ef6d7fd253bd2a32cd030b126752"
 }
 
 test "no decoy in a song echoes a note beside it" (song: Song, seed: u16) {
