@@ -1,0 +1,148 @@
+"""Opens the built site in Chromium, for what a page test can't see: real sound, and real styles."""
+
+import fcntl
+import functools
+import http.server
+import json
+import os
+import shutil
+import signal
+import subprocess
+import tempfile
+import threading
+import time
+import unittest
+
+# These only end a test that's stuck. No result depends on how fast the machine is.
+SECONDS_FOR_A_TEST = 240
+SECONDS_TO_APPEAR = 60
+
+
+def find_chromium():
+    names = [os.environ.get("CHROME_PATH"), "chromium", "chromium-browser", "google-chrome"]
+    for name in names:
+        if name and shutil.which(name):
+            return shutil.which(name)
+    raise RuntimeError("Chromium isn't on PATH, or at CHROME_PATH")
+
+
+class QuietFiles(http.server.SimpleHTTPRequestHandler):
+    def log_message(self, *_):
+        pass
+
+
+class PageTest(unittest.TestCase):
+    """Each test gets a browser of its own, with one tab."""
+
+    def setUp(self):
+        signal.signal(signal.SIGALRM, lambda *_: self.fail("the test is stuck"))
+        signal.alarm(SECONDS_FOR_A_TEST)
+        self._start_chromium()
+        self._serve_site()
+        target = self.send("Target.createTarget", url="about:blank")["targetId"]
+        attached = self.send("Target.attachToTarget", targetId=target, flatten=True)
+        self._session = attached["sessionId"]
+        self.send("Page.enable")
+
+    def _serve_site(self):
+        files = functools.partial(QuietFiles, directory=os.environ["SITE"])
+        self._server = http.server.ThreadingHTTPServer(("127.0.0.1", 0), files)
+        threading.Thread(target=self._server.serve_forever, daemon=True).start()
+        self.addCleanup(self._server.server_close)
+        self.addCleanup(self._server.shutdown)
+
+    def _start_chromium(self):
+        profile = tempfile.mkdtemp()
+        self.addCleanup(shutil.rmtree, profile, ignore_errors=True)
+        command = [
+            find_chromium(), "--headless", "--remote-debugging-pipe", f"--user-data-dir={profile}",
+            "--window-size=1280,900", "--disable-background-networking", "--disable-dev-shm-usage",
+        ]
+        if os.geteuid() == 0:
+            command.append("--no-sandbox")  # Chromium refuses to run as root without this.
+
+        # Chromium reads commands from descriptor 3 and replies on 4. It quits when 3 is closed.
+        its_input, commands = os.pipe()
+        replies, its_output = os.pipe()
+
+        def place_pipes():
+            moved = [fcntl.fcntl(end, fcntl.F_DUPFD, 5) for end in (its_input, its_output)]
+            os.dup2(moved[0], 3)
+            os.dup2(moved[1], 4)
+
+        self._process = subprocess.Popen(
+            command, preexec_fn=place_pipes, close_fds=False,
+            stdout=subprocess.DEVNULL, stderr=subprocess.DEVNULL,
+        )
+        os.close(its_input)
+        os.close(its_output)
+        self._commands, self._replies = open(commands, "wb"), open(replies, "rb")
+        self._unread, self._last_id, self._session = bytearray(), 0, None
+        self.addCleanup(self._stop_chromium)
+
+    def _stop_chromium(self):
+        self._commands.close()
+        self._replies.close()
+        try:
+            self._process.wait(20)
+        except subprocess.TimeoutExpired:
+            self._process.kill()
+
+    def _next_message(self):
+        while 0 not in self._unread:
+            piece = self._replies.read1(1 << 20)
+            self.assertTrue(piece, "Chromium has quit")
+            self._unread += piece
+        message, _, self._unread = self._unread.partition(b"\0")
+        return json.loads(message)
+
+    def send(self, method, **params):
+        """Makes a call of the DevTools protocol, and returns its result."""
+        self._last_id += 1
+        call = {"id": self._last_id, "method": method, "params": params}
+        if self._session:
+            call["sessionId"] = self._session
+        self._commands.write(json.dumps(call).encode() + b"\0")
+        self._commands.flush()
+        while (reply := self._next_message()).get("id") != self._last_id:
+            pass
+        self.assertNotIn("error", reply)
+        return reply["result"]
+
+    def evaluate(self, script):
+        reply = self.send(
+            "Runtime.evaluate", expression=script, awaitPromise=True, returnByValue=True
+        )
+        self.assertNotIn("exceptionDetails", reply)
+        return reply["result"].get("value")
+
+    def wait_for(self, condition):
+        deadline = time.monotonic() + SECONDS_TO_APPEAR
+        while not self.evaluate(f"Boolean({condition})"):
+            self.assertLess(time.monotonic(), deadline, f"never true: {condition}")
+            time.sleep(0.02)
+
+    def settle(self):
+        """Waits until the page has drawn what has changed."""
+        self.evaluate("new Promise(done => requestAnimationFrame(() => setTimeout(done)))")
+
+    def open(self, first_script=""):
+        self.send("Page.addScriptToEvaluateOnNewDocument", source=first_script)
+        self.send("Page.navigate", url=f"http://127.0.0.1:{self._server.server_port}/")
+        self.wait_for("document.querySelector('.ring')")
+
+    def click(self, *labels):
+        for label in labels:
+            control = f"""[...document.querySelectorAll("button, a, label")]
+                .find(it => (it.ariaLabel ?? it.textContent.trim()) == {json.dumps(label)})"""
+            self.wait_for(control)
+            self.evaluate(f"{control}.click()")
+            self.settle()
+
+    def slide(self, cue, percent):
+        self.evaluate(f"""{{
+            const slider = document.getElementById("slider-{cue}")
+            slider.value = {percent}
+            slider.dispatchEvent(new Event("input", {{ bubbles: true }}))
+        }}""")
+        self.settle()
