@@ -34,6 +34,9 @@ class QuietFiles(http.server.SimpleHTTPRequestHandler):
 class PageTest(unittest.TestCase):
     """Each test gets a browser of its own, with one tab."""
 
+    # This runs in each page before the page's own script.
+    first_script = ""
+
     def setUp(self):
         signal.signal(signal.SIGALRM, lambda *_: self.fail("the test is stuck"))
         signal.alarm(SECONDS_FOR_A_TEST)
@@ -43,6 +46,7 @@ class PageTest(unittest.TestCase):
         attached = self.send("Target.attachToTarget", targetId=target, flatten=True)
         self._session = attached["sessionId"]
         self.send("Page.enable")
+        self.send("Page.addScriptToEvaluateOnNewDocument", source=self.first_script)
 
     def _serve_site(self):
         files = functools.partial(QuietFiles, directory=os.environ["SITE"])
@@ -126,8 +130,7 @@ class PageTest(unittest.TestCase):
         """Waits until the page has drawn what has changed."""
         self.evaluate("new Promise(done => requestAnimationFrame(() => setTimeout(done)))")
 
-    def open(self, first_script=""):
-        self.send("Page.addScriptToEvaluateOnNewDocument", source=first_script)
+    def open(self):
         self.send("Page.navigate", url=f"http://127.0.0.1:{self._server.server_port}/")
         self.wait_for("document.querySelector('.ring')")
 

@@ -9,7 +9,6 @@ import unittest
 
 from chromium import PageTest
 
-RECORDER = pathlib.Path(__file__).with_name("recorder.js").read_text()
 SAMPLES_A_MS = 48
 POWER = 0.12**2
 LEAD_IN_MS = 60
@@ -60,9 +59,11 @@ def onsets(samples):
 
 
 class SpeakerTest(PageTest):
+    first_script = pathlib.Path(__file__).with_name("recorder.js").read_text()
+
     def setUp(self):
         super().setUp()
-        self.open(first_script=RECORDER)
+        self.open()
 
     def recording(self):
         channels = self.evaluate("recorder.finish()")
