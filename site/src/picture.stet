@@ -30,6 +30,11 @@ pub fn picture_of(weave: Weave, apart: Separation, destination: Destination) -> 
     result.openness == 0 and is_blank(result.tune, beads) and is_blank(result.decoys, beads)
   }
 
+  // Any separation opens it, and there's always a bead for each note and each decoy.
+  claim (result.openness == 0) == (apart == concealed)
+  claim result.tune.lifts.size == beads and result.decoys.lifts.size == beads
+  claim never panics
+
   openness = openness_of(apart)
   rightward = if destination.side == :right { 1 } else { -1 }
 

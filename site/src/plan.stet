@@ -31,6 +31,14 @@ pub fn Plan.ramp(self, cue: Cue) -> Ramp {
 
 // Returns none if that would leave no cue in use.
 pub fn Plan.with_ramp(self, cue: Cue, ramp: Ramp) -> Plan? {
+  claim (result is none)
+    == (not ramp.is_used and every other: Cue { other == cue or not @ramp(other).is_used })
+  claim if result is some(plan) {
+    plan.seconds == @seconds and every each: Cue {
+      plan.ramp(each) == if each == cue { ramp } else { @ramp(each) }
+    }
+  }
+
   pitch = if cue == :pitch { ramp } else { @pitch }
   tone = if cue == :tone { ramp } else { @tone }
   position = if cue == :position { ramp } else { @position }
@@ -41,7 +49,21 @@ pub fn Plan.with_ramp(self, cue: Cue, ramp: Ramp) -> Plan? {
 // Converts a share of the whole time to milliseconds.
 pub fn Plan.time_at(self, share: Percent) -> Int { share * @seconds * 10 }
 
+// A cue waits until its ramp starts, is at its fullest once that has ended, and in between has gone
+// the same share of the way as the time has, rounded down.
+spec fn follows(reached: Int, ramp: Ramp, seconds: Int, time: Int) -> Bool {
+  (start, end) = (seconds * 1000 * ramp.from / 100, seconds * 1000 * ramp.to / 100)
+  if not ramp.is_used or time <= 0 or time < start { return reached == 0 }
+  if time >= end { return reached == 100 }
+  reached * (end - start) <= 100 * (time - start) < (reached + 1) * (end - start)
+}
+
 pub fn Plan.separation_at(self, time: Int) -> Separation {
+  claim never panics
+  claim follows(result.pitch, @pitch, @seconds, time)
+  claim follows(result.tone, @tone, @seconds, time)
+  claim follows(result.position, @position, @seconds, time)
+
   // A reveal starts at full concealment, and ends with at least one cue at its fullest.
   claim if time <= 0 { result == concealed }
   claim if time >= @seconds * 1000 {

@@ -20,12 +20,24 @@ pub fn Round.guess(edit self, guess: Guess, title: Str) {
     @outcome == :solved(guess.time) and @misses == old @misses
   }
 
+  // Any other guess ends the round if it's right, and is counted once if it's wrong.
+  claim if old @outcome is none and not guess.name.is_blank() {
+    if names_match(guess.name, title) {
+      @outcome == :solved(guess.time) and @misses == old @misses
+    } else {
+      @outcome is none and @misses == old @misses + [guess]
+    }
+  }
+
+  claim if guess.name.is_blank() { identical(self, old self) }
+
   if @outcome is not none or guess.name.is_blank() { return }
   if names_match(guess.name, title) { @outcome = :solved(guess.time) } else { @misses.push(guess) }
 }
 
 pub fn Round.give_up(edit self, time: Int) {
   claim if old @outcome is not none { identical(self, old self) }
+  claim if old @outcome is none { @outcome == :gave_up(time) and @misses == old @misses }
 
   if @outcome is none { @outcome = :gave_up(time) }
 }
@@ -33,12 +45,22 @@ pub fn Round.give_up(edit self, time: Int) {
 // A tune can have several names, so a friend who has seen the answer may say that their last guess
 // was right.
 pub fn Round.accept_last_miss(edit self) {
+  claim if old @outcome is some(:gave_up(_)) and (old @misses).last() is some(last) {
+    @outcome == :solved(last.time) and @misses + [last] == old @misses
+  } else {
+    identical(self, old self)
+  }
+
   if @outcome is some(:gave_up(_)) and @misses.pop() is some(guess) {
     @outcome = :solved(guess.time)
   }
 }
 
-pub fn Round.with_penalties(self, time: Int) -> Int { time + @misses.size * penalty_seconds * 1000 }
+pub fn Round.with_penalties(self, time: Int) -> Int {
+  claim result == time + 5000 * @misses.size
+
+  time + @misses.size * penalty_seconds * 1000
+}
 
 // A guess needn't be exact. It's right if much of it is spelled nearly like much of the title.
 fn names_match(guess: Str, title: Str) -> Bool {

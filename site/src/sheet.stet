@@ -18,12 +18,24 @@ pub fn sheet_of(song: Song) -> Sheet {
 
 // Adds a note of one beat. Returns false if the sheet is full.
 pub fn Sheet.insert(edit self, at: Size, pitch: Pitch) -> Bool {
+  claim result == (old @notes.size < 48)
+  claim if result {
+    @notes == (old @notes)[..at] + [Note { pitch, length: 2 }] + (old @notes)[at..]
+  } else {
+    @notes == old @notes
+  }
+
+  claim @title == old @title and @tempo == old @tempo
+
   if @notes.size == most_notes { return false }
   @notes.insert(at, Note { pitch, length: 2 })
   true
 }
 
 pub fn Sheet.remove(edit self, at: Size) {
+  claim @notes == (old @notes).without(at) and @tempo == old @tempo
+  claim @title == old @title or @notes.is_empty()
+
   _ = @notes.remove(at)
 
   // Otherwise the song's name would be taken for the answer to whatever is written next.
