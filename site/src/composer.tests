@@ -63,6 +63,13 @@ test "a tune that's too short or too narrow is told so" {
   expect tab.is_visible("5 notes")
 }
 
+test "a tune is told that it's too narrow for as long as a decoy might echo it" {
+  tab = written("C4 C4 C4 D4")
+  expect tab.is_visible("4 notes, too close in pitch for decoys to hide them well")
+  tab.click("Higher")
+  expect tab.is_visible("4 notes")
+}
+
 test "a full tune takes no more notes" {
   tab = written("C4 G4 ".repeat(24) + "A4")
   expect tab.count(css(".note")) == 48 and tab.is_visible("A tune can have 48 notes at most.")

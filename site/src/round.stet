@@ -64,6 +64,9 @@ pub fn Round.with_penalties(self, time: Int) -> Int {
 
 // A guess needn't be exact. It's right if much of it is spelled nearly like much of the title.
 fn names_match(guess: Str, title: Str) -> Bool {
+  claim never panics
+  claim terminates
+
   // A title with no letters or digits has no runs, so only this can match it.
   if unicode.trim(guess) == unicode.trim(title) { return true }
 
@@ -119,6 +122,9 @@ fn slips_between(first: Str, second: Str) -> Int {
   // This has the answer for the part of `first` that's been read, and each prefix of `second`.
   var slips = List.filled_by(letters.size + 1, count => Int(count))
   for typed in first.chars {
+    invariant slips.size == letters.size + 1
+    invariant every at, count in slips { 0 <= count <= first.size - _rest.size + at }
+
     var next: List<Int> = [slips[0] + 1]
     for at, letter in letters {
       changed = slips[at] + (if typed == letter { 0 } else { 1 })
