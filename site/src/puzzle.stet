@@ -20,8 +20,61 @@ pub data Puzzle { title: Title, tune: Tune, seed: u16, destination: Destination,
 const header_size = 17
 const version: u8 = 1
 
+// These are the bytes that links already sent have.
+spec fn spells(bytes: [u8], puzzle: Puzzle) -> Bool {
+  (notes, to) = (puzzle.tune.notes, puzzle.destination)
+  bytes.size == 17 + notes.size + puzzle.title.size + 1
+    and 256 * bytes[0] + bytes[1] == puzzle.seed
+    and bytes[2] == (match to.direction {
+      :higher => 0
+      :lower => 1
+    })
+    and bytes[3] == (match to.instrument {
+      :pluck => 0
+      :reed => 1
+      :bell => 2
+    })
+    and bytes[4] == (match to.side {
+      :left => 0
+      :right => 1
+    })
+    and spells_plan(bytes[5..15], puzzle.plan)
+    and bytes[15] == puzzle.tune.tempo
+    and bytes[16] == notes.size
+    and (every at, note in notes { bytes[17 + at] == 8 * (note.pitch - 60) + note.length - 1 })
+    and bytes[17 + notes.size..bytes.size - 1] == puzzle.title.bytes
+    and bytes[bytes.size - 1] == 1
+}
+
+spec fn spells_plan(bytes: [u8], plan: Plan) -> Bool {
+  bytes.size == 10
+    and bytes[0] == plan.seconds
+    and spells_ramp(bytes, 1, plan.pitch)
+    and spells_ramp(bytes, 4, plan.tone)
+    and spells_ramp(bytes, 7, plan.position)
+}
+
+spec fn spells_ramp(bytes: [u8], at: Int, ramp: Ramp) -> Bool {
+  0 <= at <= bytes.size - 3
+    and bytes[at] == ramp.from
+    and bytes[at + 1] == ramp.to
+    and bytes[at + 2] == (if ramp.is_used { 1 } else { 0 })
+}
+
+// The friend gets just the tune, seed and reveal that the player sent.
+pub proof fn comes_back(puzzle: Puzzle) {
+  claim Puzzle.from_code(puzzle.code()) == puzzle
+
+  codec.base64_round_trip(puzzle.bytes(), codec.base64_url_safe)
+}
+
 // The code keeps the answer from a glance, and no more than that.
-pub fn Puzzle.code(self) -> Text {
+pub fn Puzzle.code(self) -> Text { codec.base64_url(@bytes()) }
+
+fn Puzzle.bytes(self) -> List<u8> {
+  claim spells(result, self)
+  claim never panics
+
   var bytes = List<u8>()
   bytes.put_be16(@seed)
   bytes.extend([
@@ -42,12 +95,22 @@ pub fn Puzzle.code(self) -> Text {
 
   bytes.extend(@title)
   bytes.push(version)
-  codec.base64_url(bytes)
+  bytes
 }
 
 // Returns none if the code is damaged.
 pub fn Puzzle.from_code(code: Str) -> Puzzle? {
-  all_bytes = try codec.from_base64(code)
+  claim never panics
+  claim terminates
+
+  read_puzzle(try codec.from_base64(code))
+}
+
+fn read_puzzle(all_bytes: [u8]) -> Puzzle? {
+  claim every sent: Puzzle {
+    if spells(all_bytes, sent) { result == sent }
+  }
+
   bytes = try all_bytes.strip_suffix([version])
   title_start = header_size + Int(try bytes.get(16))
   if bytes.size < title_start { return none }
@@ -75,6 +138,11 @@ fn read_destination(bytes: [u8]) -> Destination? {
 }
 
 fn read_plan(bytes: [u8]) -> Plan? {
+  proved require bytes.size == 10
+  claim every sent: Plan {
+    if spells_plan(bytes, sent) { result == sent }
+  }
+
   var plan = Plan { seconds: try Seconds.of(bytes[0]) }
   for at, cue in Cue.all {
     plan = try plan.with_ramp(cue, try read_ramp(bytes[1 + 3 * at..]))
