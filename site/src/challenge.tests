@@ -160,6 +160,16 @@ test "a damaged link says so, and leads on to the rest of the page" {
   expect tab.is_visible("Write a tune")
 }
 
+test "a link that's cut short is refused, even if the version's byte was pasted into its title" {
+  tab = open_tab("/")
+  tab.click("Write a tune")
+  tab.type("Its name, for your friend to guess", "Ode\u{1} to Joy")
+  for control in ["Challenge a friend", "Copy the link"] { tab.click(control) }
+  code = (tab.copied() else "").cut('#').1 else ""
+  expect Puzzle.from_code(code) is not none
+  for size in 0..code.size { expect Puzzle.from_code(code.first_bytes(size)) is none }
+}
+
 test "a tune with no name can't be sent" {
   tab = open_tab("/")
   tab.click("Write a tune")

@@ -68,6 +68,14 @@ pub proof fn comes_back(puzzle: Puzzle) {
   codec.base64_round_trip(puzzle.bytes(), codec.base64_url_safe)
 }
 
+// A link that's lost its end is refused, so long as no byte of its title can pass for the version.
+pub proof fn is_refused_when_cut(puzzle: Puzzle, kept: Size) {
+  spec whole = puzzle.bytes()
+  claim if kept < whole.size and not puzzle.title.bytes.has(version) {
+    read_puzzle(whole[..kept]) is none
+  }
+}
+
 // The code keeps the answer from a glance, and no more than that.
 pub fn Puzzle.code(self) -> Text { codec.base64_url(@bytes()) }
 
@@ -107,6 +115,12 @@ pub fn Puzzle.from_code(code: Str) -> Puzzle? {
 }
 
 fn read_puzzle(all_bytes: [u8]) -> Puzzle? {
+  claim if result is not none {
+    all_bytes.size > header_size
+      and all_bytes.size > header_size + all_bytes[16]
+      and all_bytes.last() == version
+  }
+
   claim every sent: Puzzle {
     if spells(all_bytes, sent) { result == sent }
   }

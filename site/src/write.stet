@@ -48,7 +48,8 @@ pub view Write(on.done) {
 
 view TitleField() {
   fn rename(typed: Str) {
-    title = Title.of(typed) else return
+    // This invisible character ends a link, so one that was cut short there would seem to be whole.
+    title = Title.of(typed.replace("\u{1}", "")) else return
     studio.revise(Sheet { ..studio.sheet, title }, field: :title)
   }
 
