@@ -2,10 +2,15 @@ import router
 import site
 import widgets/toasts
 import ./challenge { Challenge }
+import ./editor
+import ./player
 import ./speaker { Speaker, WebAudio }
 import ./workshop { Workshop }
 
 with Speaker = WebAudio {}
+
+// All that's heard is a step of a weave, or a note that the player has just played or picked.
+claim never uses Speaker.play except [player.play_step, editor.audition]
 
 const config = site.Config { base: "./" }
 

@@ -27,6 +27,16 @@ fn reach_ms() -> Int {
   if Window.is_visible() { 250 } else { 1500 }
 }
 
+// `origin` is when the loop's first step starts, on the speaker's clock.
+fn play_step(weave: Weave, step: Size, apart: Separation, destination: Destination, origin: Int) {
+  claim Speaker.play.calls.size == 1
+  claim before Speaker.play(sound, at) {
+    sound == sound_at(weave, step, apart, destination) and at == origin + start_of(weave.tune, step)
+  }
+
+  Speaker.play(sound_at(weave, step, apart, destination), origin + start_of(weave.tune, step))
+}
+
 pub helper player(weave: Weave, destination: Destination, course: Course) {
   pub var is_playing = false
 
@@ -88,7 +98,6 @@ pub helper player(weave: Weave, destination: Destination, course: Course) {
 
   fn hand_over(due: Size, origin: Int) {
     if course is :tune_alone and due % 2 == 1 { return }
-    start = start_of(weave.tune, due)
-    Speaker.play(sound_at(weave, due, separation_at(start), destination), origin + start)
+    play_step(weave, due, separation_at(start_of(weave.tune, due)), destination, origin)
   }
 }
