@@ -23,7 +23,7 @@ test "a seed repeats its decoys, and another seed changes them" {
   expect Weave(tune, 1).decoys != Weave(tune, 2).decoys
 }
 
-// A link carries only its seed, so these two tests have the decoys that links already sent are
+// A link carries only its seed, so the next three tests have the decoys that links already sent are
 // heard with. To choose decoys in another way, give links a new version, and keep this way for the
 // old.
 test "the songs keep the decoys that they were sent with" {
@@ -39,7 +39,6 @@ test "the songs keep the decoys that they were sent with" {
   ]
 }
 
-// The songs never reach some of the costs, such as that of an echo.
 test "tunes of every range and size keep the decoys that they were sent with" {
   var rng = random.new(1)
   var decoys = List<u8>()
@@ -58,6 +57,16 @@ test "tunes of every range and size keep the decoys that they were sent with" {
 
   expect codec.hex(sha256.sha256(decoys))
     == "00e7d7e68c24ce3ef2ee68e473a5f9618db7ef6d7fd253bd2a32cd030b126752"
+}
+
+// The cost of an echo decides a decoy only here, where there's little else to choose, and by luck.
+test "a narrow tune keeps the decoys that it was sent with" {
+  tune = tune_of("C4 C4 D4 D4 ".repeat(6) + "C4 D4 ".repeat(12))
+  decoys = List
+    .filled_by(500, seed => Weave(tune, u16(seed)).decoys)
+    .flat_map(it => it.map(decoy => u8(decoy)))
+  expect codec.hex(sha256.sha256(decoys))
+    == "e7136b48193bd04699bd02039de9b9551909989eec88fab2fcf9adef73a941ba"
 }
 
 test "no decoy in a song echoes a note beside it" (song: Song, seed: u16) {
