@@ -127,7 +127,6 @@ pub proof fn sounds_take_turns(weave: Weave, step: Size, apart: Separation, to: 
   claim 0 <= turn - sound_at(weave, step, apart, to).milliseconds <= 1
 
   spec length = weave.tune.notes[step / 2 % weave.tune.notes.size].length
-  prove ticks_before(weave.tune, step + 1) == ticks_before(weave.tune, step) + length
   rounding_loses_one_at_most(
     ticks_before(weave.tune, step) * 15_000,
     length * 15_000,

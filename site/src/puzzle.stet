@@ -62,11 +62,7 @@ spec fn spells_ramp(bytes: [u8], at: Int, ramp: Ramp) -> Bool {
 }
 
 // The friend gets just the tune, seed and reveal that the player sent.
-pub proof fn comes_back(puzzle: Puzzle) {
-  claim Puzzle.from_code(puzzle.code()) == puzzle
-
-  codec.base64_round_trip(puzzle.bytes(), codec.base64_url_safe)
-}
+pub proof fn comes_back(puzzle: Puzzle) { claim Puzzle.from_code(puzzle.code()) == puzzle }
 
 // A link that's lost its end is refused, so long as no byte of its title can pass for the version.
 pub proof fn is_refused_when_cut(puzzle: Puzzle, kept: Size) {
