@@ -1,5 +1,6 @@
+import random
 import test_tabs { BrowserTab, css, open_tab, wait }
-import ./helpers { FakeSpeaker }
+import ./helpers { FakeSpeaker, starts_heard }
 import ./speaker { Speaker }
 
 with test_tabs, Speaker = FakeSpeaker {}
@@ -33,4 +34,45 @@ test "the space bar can be held for most of each note, as a piano's key is" {
   }
 
   expect rhythm_in(tab) == "1 1 2 1 2 at 120"
+}
+
+type Striker = space | enter | mouse | finger
+
+fn strike(tab: BrowserTab, striker: Striker, held: Duration) {
+  match striker {
+    :space | :enter => {
+      tab.key_down(striker.name)
+      wait(held)
+      tab.key_repeat(striker.name)
+      tab.key_up(striker.name)
+    }
+    :mouse => {
+      tab.point_at("Tap", 40, 40)
+      tab.pointer_down()
+      wait(held)
+      tab.pointer_up()
+    }
+    :finger => {
+      tab.finger_down("Tap", 40, 40)
+      wait(held)
+      tab.finger_up()
+    }
+  }
+}
+
+test "a note starts when the pad is struck, whatever strikes it and however long it's held" {
+  set_time_limit(120s)
+  striker = each(Striker.all)
+  var rng = random.new(each(0..2))
+  tab = ready_to_tap()
+  before = starts_heard().size
+  for gap in [500ms, 250ms, 750ms, 500ms, 500ms, 100ms] {
+    held = gap * rng.between(1, 9) / 10
+    strike(tab, striker, held)
+    wait(gap - held)
+  }
+
+  expect rhythm_in(tab) == "1 ½ 1½ 1 1 at 120"
+  starts = starts_heard()[before..]
+  expect starts.map(start => start - starts[0]) == [0, 500, 750, 1500, 2000]
 }
