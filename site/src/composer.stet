@@ -3,7 +3,7 @@ import icons { Icon }
 import widgets/shortcuts
 import ./editor { Command }
 import ./piano { Piano }
-import ./player { player }
+import ./player { player, wake_speaker }
 import ./roll { Roll }
 import ./sheet { Nudge }
 import ./studio
@@ -20,6 +20,12 @@ pub view Composer() {
     editor.run(@listener.press(key, editor.shortcut_list) else return)
   }
 
+  // A phone allows sound after a click, but not when a finger first touches the pad.
+  fn start_tapping() {
+    _ = wake_speaker()
+    @is_tapping = true
+  }
+
   <section class="panel composer" aria-label="The tune" on.keydown={press(event)}>
     <div class="row">
       if studio.weave is some(weave) and not @is_tapping {
@@ -27,7 +33,7 @@ pub view Composer() {
       } else {
         <button class="small" disabled><Icon name={icons.play}/>"Hear it"</button>
       }
-      <button class="small" disabled={studio.weave is none} on.click={@is_tapping = true}>
+      <button class="small" disabled={studio.weave is none} on.click={start_tapping()}>
         "Tap the rhythm"
       </button>
       <p class="muted" role="status">{summary()}</p>

@@ -7,9 +7,9 @@ import ./sheet { Sheet }
 pub view Tapper(sheet: Sheet, on.finish: Sheet, on.close) {
   var taps = List<Int>()
 
-  fn tap() {
+  fn tap(time: F64) {
     if sheet.notes.get(@taps.size) is some(note) { editor.audition(note.pitch) }
-    @taps.push(Clock.now().ms())
+    @taps.push(time.round().to_int() else panic("an event's time is finite"))
     if @taps.size > sheet.notes.size {
       on.finish(with_rhythm(sheet, @taps))
       on.close()
@@ -19,7 +19,7 @@ pub view Tapper(sheet: Sheet, on.finish: Sheet, on.close) {
   <dialog.Dialog aria-label="Tap the rhythm" on.close={on.close()}>
     <div class="stack">
       <p>"Sing the tune in your head, and tap once for each note. The space bar works too."</p>
-      <button type="button" class="primary pad" autofocus on.click={tap()}>"Tap"</button>
+      <Pad on.strike={tap(value)}/>
       <progress aria-label="Notes tapped" max={sheet.notes.size} value={@taps.size}></progress>
       <div class="row spread">
         <p class="muted">
@@ -33,4 +33,33 @@ pub view Tapper(sheet: Sheet, on.finish: Sheet, on.close) {
       </div>
     </div>
   </dialog.Dialog>
+}
+
+// A click comes only when a button is let go, so this reports the time at which it goes down.
+view Pad(on.strike: F64) {
+  // A screen reader may click it with no pointer. Once one has been used, its clicks are left out.
+  var has_pointer = false
+
+  fn point(pointer: PointerEvent) {
+    @has_pointer = true
+    if pointer.button == 0 { on.strike(pointer.time_stamp) }
+  }
+
+  fn press(key: KeyEvent) {
+    if key.key is not " " | "Enter" { return }
+    key.prevent_default()
+    if not key.repeat { on.strike(key.time_stamp) }
+  }
+
+  <button
+    type="button"
+    class="primary pad"
+    autofocus
+    on.pointerdown={point(event)}
+    on.keydown={press(event)}
+    on.keyup={if event.key == " " { event.prevent_default() }}
+    on.click={if not @has_pointer { on.strike(event.time_stamp) }}
+  >
+    "Tap"
+  </button>
 }

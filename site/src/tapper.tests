@@ -36,7 +36,7 @@ test "the space bar can be held for most of each note, as a piano's key is" {
   expect rhythm_in(tab) == "1 1 2 1 2 at 120"
 }
 
-type Striker = space | enter | mouse | finger
+type Striker = space | enter | mouse | finger | screen_reader
 
 fn strike(tab: BrowserTab, striker: Striker, held: Duration) {
   match striker {
@@ -56,6 +56,10 @@ fn strike(tab: BrowserTab, striker: Striker, held: Duration) {
       tab.finger_down("Tap", 40, 40)
       wait(held)
       tab.finger_up()
+    }
+    :screen_reader => {
+      tab.fire_event("Tap", "click")
+      wait(held)
     }
   }
 }
