@@ -97,3 +97,23 @@ test "a tap too many doesn't play the piano that lies under the pad" {
   keep_tapping(tab, 200.0, 130.0, 7)
   expect tab.texts(css(".note")) == ["C4", "D4", "E4", "F4", "G4"]
 }
+
+test "the pad stays where it is after the last tap, and further taps change nothing" {
+  set_time_limit(120s)
+  striker = each(Striker.all)
+  tab = ready_to_tap()
+  tab.resize(340, 700)
+  wait(1s)
+  place = tab.bounding_box("Tap")
+  for gap in [500ms, 250ms, 750ms, 500ms, 500ms, 300ms, 900ms, 100ms] {
+    strike(tab, striker, 50ms)
+    wait(gap - 50ms)
+    expect tab.is_visible("Tap") and tab.bounding_box("Tap") == place
+  }
+
+  tab.press("escape")
+  expect tab.texts(css(".note")) == ["C4", "D4", "E4", "F4", "G4"]
+  expect rhythm_in(tab) == "1 ½ 1½ 1 1 at 120"
+  tab.click("Undo")
+  expect rhythm_in(tab) == "1 1 1 1 1 at 180"
+}
