@@ -114,6 +114,7 @@ test "tapping sets the lengths and the tempo, unless it's canceled" {
     listen_for(gap)
   }
 
+  tab.click("Done")
   expect sounds_heard()[before..].map(sound => sound.pitch) == [60, 62, 64, 67]
   expect tab.is_visible("Note 2: D4, length ½") and tab.is_visible("Note 4: G4, length 3")
   expect tab.value("Tempo") == "100" and tab.count(css("dialog")) == 0
@@ -127,6 +128,7 @@ test "a dotted rhythm plays back as it was tapped" {
     wait(gap)
   }
 
+  tab.click("Done")
   expect tab.value("Tempo") == "200" and notes_in(tab) == "C4 F4 F4 F4 C4 G4 E4 F4"
   expect tab.is_visible("Note 2: F4, length 1½") and tab.is_visible("Note 3: F4, length ½")
 

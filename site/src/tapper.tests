@@ -33,6 +33,7 @@ test "the space bar can be held for most of each note, as a piano's key is" {
     wait(gap / 5)
   }
 
+  tab.click("Done")
   expect rhythm_in(tab) == "1 1 2 1 2 at 120"
 }
 
@@ -76,25 +77,22 @@ test "a note starts when the pad is struck, whatever strikes it and however long
     wait(gap - held)
   }
 
+  tab.click("Done")
   expect rhythm_in(tab) == "1 ½ 1½ 1 1 at 120"
   starts = starts_heard()[before..]
   expect starts.map(start => start - starts[0]) == [0, 500, 750, 1500, 2000]
 }
 
-// Clicks every half second, without moving the pointer from that point of the pad.
-fn keep_tapping(tab: BrowserTab, x: F64, y: F64, times: Int) {
-  tab.point_at("Tap", x, y)
-  for _ in 0..times {
+test "a tap too many doesn't play the piano that lies under the pad" {
+  tab = ready_to_tap()
+  tab.resize(1440, 1000)
+  tab.point_at("Tap", 200, 130)
+  for _ in 0..7 {
     tab.pointer_down()
     tab.pointer_up()
     wait(500ms)
   }
-}
 
-test "a tap too many doesn't play the piano that lies under the pad" {
-  tab = ready_to_tap()
-  tab.resize(1440, 1000)
-  keep_tapping(tab, 200.0, 130.0, 7)
   expect tab.texts(css(".note")) == ["C4", "D4", "E4", "F4", "G4"]
 }
 
