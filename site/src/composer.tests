@@ -91,6 +91,15 @@ test "deleting all of a borrowed song drops its name" {
   expect tab.value("Its name, for your friend to guess") == ""
 }
 
+test "deleting a wrong first note keeps the name that was typed, even if a song has it too" {
+  tab = written("")
+  tab.type("Its name, for your friend to guess", "Happy Birthday")
+  tab.click("C4")
+  tab.reload()
+  for control in ["Add some notes", "Delete"] { tab.click(control) }
+  expect tab.value("Its name, for your friend to guess") == "Happy Birthday"
+}
+
 test "a note is dragged to another pitch, as one step to undo" {
   tab = written("E4")
   tab.point_at(css(".note"), 10, 20)
