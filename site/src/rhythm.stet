@@ -7,7 +7,7 @@ pub fn with_rhythm(take sheet: Sheet, taps: [Int]) -> Sheet {
   require taps.size == sheet.notes.size + 1 and taps.size >= 2
 
   // Tapping never changes a pitch, the number of notes or the title.
-  claim result.title == old sheet.title
+  claim result.title == old sheet.title and result.is_title_typed == old sheet.is_title_typed
   claim result.notes.size == old sheet.notes.size
   claim every at, note in old sheet.notes { result.notes[at].pitch == note.pitch }
 

@@ -7,8 +7,12 @@ import ./tune { Length, Note, Pitch, Tempo, most_notes }
 pub const most_title_characters = 60
 pub type Title = Text where it.size <= 4 * most_title_characters
 
-pub data Sheet { title: Title = "", notes: List<Note> = [], tempo: Tempo = 180 }
-  where notes.size <= most_notes
+pub data Sheet {
+  title: Title = "",
+  is_title_typed: Bool = false,  // This is false if the title came with a borrowed song.
+  notes: List<Note> = [],
+  tempo: Tempo = 180,
+} where notes.size <= most_notes
 
 Sheet is Json
 
@@ -25,7 +29,7 @@ pub fn Sheet.insert(edit self, at: Size, pitch: Pitch) -> Bool {
     @notes == old @notes
   }
 
-  claim @title == old @title and @tempo == old @tempo
+  claim identical(self, Sheet { ..old self, notes: @notes })
 
   if @notes.size == most_notes { return false }
   @notes.insert(at, Note { pitch, length: 2 })
@@ -34,7 +38,12 @@ pub fn Sheet.insert(edit self, at: Size, pitch: Pitch) -> Bool {
 
 pub fn Sheet.remove(edit self, at: Size) {
   claim @notes == (old @notes).without(at) and @tempo == old @tempo
-  claim @title == old @title or @notes.is_empty()
+  claim @is_title_typed == old @is_title_typed
+
+  // A name that the player typed is never lost. Only a song's goes, and only with its last note.
+  claim if @title != old @title {
+    not @is_title_typed and @notes.is_empty() and any song: Song { song.title == old @title }
+  }
 
   _ = @notes.remove(at)
 

@@ -50,7 +50,7 @@ view TitleField() {
   fn rename(typed: Str) {
     // This invisible character ends a link, so one that was cut short there would seem to be whole.
     title = Title.of(typed.replace("\u{1}", "")) else return
-    studio.revise(Sheet { ..studio.sheet, title }, field: :title)
+    studio.revise(Sheet { ..studio.sheet, title, is_title_typed: true }, field: :title)
   }
 
   <label>
