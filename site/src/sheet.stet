@@ -48,7 +48,8 @@ pub fn Sheet.remove(edit self, at: Size) {
   _ = @notes.remove(at)
 
   // Otherwise the song's name would be taken for the answer to whatever is written next.
-  if @notes.is_empty() and Song.all.any(song => song.title == @title) { @title = "" }
+  is_borrowed = not @is_title_typed and Song.all.any(song => song.title == @title)
+  if @notes.is_empty() and is_borrowed { @title = "" }
 }
 
 pub table Nudge | label: Str | semitones: Int | half_beats: Int {
