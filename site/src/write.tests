@@ -39,3 +39,14 @@ test "Undo can't erase what was done in another tab" {
   second.click("Jingle Bells")
   expect first.value(name_field) == "Jingle Bells" and first.is_disabled("Undo")
 }
+
+test "a tune that a song replaced comes back with Undo, though another tab has new decoys" {
+  (first, second) = (open_tab("/"), open_tab("/"))
+  first.click("Write a tune")
+  first.type(name_field, "Mine")
+  first.click("Ode to Joy")
+  second.click("New decoys")
+  expect first.is_enabled("Undo")
+  first.click("Undo")
+  expect first.value(name_field) == "Mine"
+}
