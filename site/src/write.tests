@@ -1,4 +1,4 @@
-import test_tabs { open_tab }
+import test_tabs { css, open_tab }
 import ./helpers { FakeSpeaker, every_other, listen_for, sounds_heard, starts_heard }
 import ./speaker { Speaker }
 
@@ -49,4 +49,31 @@ test "a tune that a song replaced comes back with Undo, though another tab has n
   expect first.is_enabled("Undo")
   first.click("Undo")
   expect first.value(name_field) == "Mine"
+}
+
+test "Undo and Redo last until another tab changes the tune, and undo none of that tab's work" {
+  (first, second) = (open_tab("/"), open_tab("/"))
+  for step in ["Write a tune", "Jingle Bells", "Ode to Joy", "Undo"] { first.click(step) }
+  (screen, control) = each(
+    ("Listen", "New decoys"),
+    ("Listen", "lower"),
+    ("Listen", "bell"),
+    ("Listen", "left"),
+    ("Challenge a friend", "Tone"),
+    ("Write a tune", "C4"),
+    ("Write a tune", "Longer"),
+    ("Write a tune", "Start afresh"),
+  )
+  second.click(screen)
+  second.click(control)
+  is_same_tune = screen != "Write a tune"
+  expect first.is_enabled("Undo") == is_same_tune and first.is_enabled("Redo") == is_same_tune
+  if not is_same_tune { return }
+
+  second.click("Challenge a friend")
+  link = second.attribute(css("a.button"), "href")
+  first.click("Undo")
+  expect first.value(name_field) == "Frère Jacques"
+  first.click("Redo")
+  expect second.attribute(css("a.button"), "href") == link
 }
