@@ -24,10 +24,13 @@ pub type Field = title | tempo
 var history = undo.History<Sheet>.new()
 var last_field: Field? = none
 
+// The sheet that the history leads up to.
+var last_saved: Sheet? = none
+
 live work = storage.slot(
   "hidden-tune",
   Work { sheet: sheet_of(Song.jacques) },
-  on.outside_change: forget_history(),
+  on.outside_change: forget_stale_history(),
 )
 
 pub live sheet = @work.value.sheet
@@ -56,10 +59,13 @@ pub fn redo_revision() {
 
 fn save(revised: Sheet, field: Field?) {
   @last_field = field
+  @last_saved = revised
   @work.change(it => it.sheet = revised)
 }
 
-fn forget_history() {
+// Undo would erase a tune that another tab has written.
+fn forget_stale_history() {
+  if @last_saved == @sheet { return }
   @history.clear()
   @last_field = none
 }

@@ -61,7 +61,7 @@ test "Undo and Redo last until another tab changes the tune, and undo none of th
     ("Listen", "left"),
     ("Challenge a friend", "Tone"),
     ("Write a tune", "C4"),
-    ("Write a tune", "Longer"),
+    ("Write a tune", "Shorter"),
     ("Write a tune", "Start afresh"),
   )
   second.click(screen)
