@@ -1,4 +1,4 @@
-"""Opens the built site in Chromium, for what a page test can't see: real sound, and real styles."""
+"""Opens the built site in Chromium, for what a page test can't see: sound, styles and crashes."""
 
 import fcntl
 import functools
@@ -40,8 +40,21 @@ class PageTest(unittest.TestCase):
     def setUp(self):
         signal.signal(signal.SIGALRM, lambda *_: self.fail("the test is stuck"))
         signal.alarm(SECONDS_FOR_A_TEST)
-        self._start_chromium()
+        self._profile = tempfile.mkdtemp()
+        self.addCleanup(shutil.rmtree, self._profile, ignore_errors=True)
         self._serve_site()
+        self._start_chromium()
+        self.addCleanup(self._stop_chromium)
+        self._open_tab()
+
+    def kill_and_restart(self):
+        """Ends the browser with no chance to save anything, and starts it on the same profile."""
+        os.killpg(self._process.pid, signal.SIGKILL)
+        self._stop_chromium()
+        self._start_chromium()
+        self._open_tab()
+
+    def _open_tab(self):
         target = self.send("Target.createTarget", url="about:blank")["targetId"]
         attached = self.send("Target.attachToTarget", targetId=target, flatten=True)
         self._session = attached["sessionId"]
@@ -56,10 +69,9 @@ class PageTest(unittest.TestCase):
         self.addCleanup(self._server.shutdown)
 
     def _start_chromium(self):
-        profile = tempfile.mkdtemp()
-        self.addCleanup(shutil.rmtree, profile, ignore_errors=True)
         command = [
-            find_chromium(), "--headless", "--remote-debugging-pipe", f"--user-data-dir={profile}",
+            find_chromium(), "--headless", "--remote-debugging-pipe",
+            f"--user-data-dir={self._profile}",
             "--window-size=1280,900", "--disable-background-networking", "--disable-dev-shm-usage",
         ]
         if os.geteuid() == 0:
@@ -75,14 +87,13 @@ class PageTest(unittest.TestCase):
             os.dup2(moved[1], 4)
 
         self._process = subprocess.Popen(
-            command, preexec_fn=place_pipes, close_fds=False,
+            command, preexec_fn=place_pipes, close_fds=False, start_new_session=True,
             stdout=subprocess.DEVNULL, stderr=subprocess.DEVNULL,
         )
         os.close(its_input)
         os.close(its_output)
         self._commands, self._replies = open(commands, "wb"), open(replies, "rb")
         self._unread, self._last_id, self._session = bytearray(), 0, None
-        self.addCleanup(self._stop_chromium)
 
     def _stop_chromium(self):
         self._commands.close()

@@ -1,0 +1,40 @@
+#!/usr/bin/env -S python3 -B
+"""Kills the browser just after the player has made something, and looks for it again."""
+
+import time
+import unittest
+
+from chromium import PageTest
+
+# A link has all that the player makes: the tune, its name, its decoys and its reveal.
+LINK = "document.querySelector('a.button')?.hash"
+
+# A transaction waits for the ones before it, so a slow machine has time for a write that's begun.
+FINISH_WRITES = """(async () => {
+    for (const { name } of await indexedDB.databases()) {
+        const opening = indexedDB.open(name)
+        await new Promise(done => (opening.onsuccess = done))
+        const last = opening.result.transaction(opening.result.objectStoreNames, "readwrite")
+        await new Promise(done => (last.oncomplete = done))
+        opening.result.close()
+    }
+})()"""
+
+
+class CrashTest(PageTest):
+    def test_work_outlasts_a_browser_that_is_killed_two_seconds_later(self):
+        self.open()
+        self.click("New decoys", "bell", "Write a tune", "Ode to Joy", "C4", "Longer")
+        self.click("Challenge a friend", "Tone")
+        link = self.evaluate(LINK)
+        self.assertTrue(link)
+        time.sleep(2)
+        self.evaluate(FINISH_WRITES)
+
+        self.kill_and_restart()
+        self.open()
+        self.click("Challenge a friend")
+        self.wait_for(f"{LINK} == '{link}'")
+
+
+unittest.main()
