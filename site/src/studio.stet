@@ -27,9 +27,14 @@ var last_field: Field? = none
 // The sheet that the history leads up to.
 var last_saved: Sheet? = none
 
+// Earlier versions of the page saved here. It stands in until something is changed.
+live earlier_work = storage.slot("hidden-tune", Work { sheet: sheet_of(Song.jacques) })
+
+// This area outlasts a browser that's killed, where the usual one can lose a minute of saves.
 live work = storage.slot(
-  "hidden-tune",
-  Work { sheet: sheet_of(Song.jacques) },
+  "hidden-tune-work",
+  @earlier_work.value,
+  area: :unsent,
   on.outside_change: forget_stale_history(),
 )
 

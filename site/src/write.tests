@@ -1,4 +1,4 @@
-import test_tabs { css, open_tab }
+import test_tabs { css, open_blank_tab, open_tab }
 import ./helpers { FakeSpeaker, every_other, listen_for, sounds_heard, starts_heard }
 import ./speaker { Speaker }
 
@@ -16,6 +16,20 @@ test "a borrowed song is hidden at the chosen tempo, even after a reload" {
   listen_for(3s)
   expect every_other(sounds_heard(), 6).map(note => note.pitch) == [62, 62, 64, 62, 67, 66]
   expect every_other(starts_heard(), 6) == [0, 250, 500, 1000, 1500, 2000]
+}
+
+test "work that an earlier version saved is still there, and stays once it's been changed" {
+  tab = open_blank_tab()
+  notes = [60, 62, 64, 67].map(pitch => "\{\"pitch\":{pitch},\"length\":2}").join(",")
+  sheet = "\{\"title\":\"Mine\",\"notes\":[{notes}],\"tempo\":120}"
+  tab.store(:local, "hidden-tune", "\{\"sheet\":{sheet},\"destination\":\{\"side\":\"left\"}}")
+  tab.visit("/")
+  for control in ["Write a tune", "A4"] { tab.click(control) }
+  tab.reload()
+  expect tab.attribute("left", "aria-pressed") == "true"
+  tab.click("Write a tune")
+  expect tab.texts(css(".note")) == ["C4", "D4", "E4", "G4", "A4"]
+  expect tab.value(name_field) == "Mine" and tab.value("Tempo") == "120"
 }
 
 test "a burst of typing is undone as one step" {
