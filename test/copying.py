@@ -35,5 +35,16 @@ class CopyingTest(PageTest):
         self.open()
         self.assert_link_can_be_read(390, 700)
 
+    def test_the_longest_link_that_can_be_typed_fits_every_screen(self):
+        self.open()
+        self.click("Write a tune", *["C4"] * 34)
+        field = "document.querySelector('input[maxlength]')"
+        self.evaluate(f"{field}.focus(); {field}.select()")
+        self.send("Input.insertText", text="曲" * 60)
+        for size in [(340, 600), (800, 340), (1280, 800)]:
+            with self.subTest(size):
+                self.open()
+                self.assert_link_can_be_read(*size)
+
 
 unittest.main()
