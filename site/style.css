@@ -68,6 +68,9 @@ hgroup p { margin-top: 0.5rem }
 
 .clock { font-size: 3.25rem; font-weight: 300; line-height: 1; font-variant-numeric: tabular-nums }
 
+/* A toast may hold a link, which has no spaces to break at. */
+[data-kind] { overflow-wrap: anywhere }
+
 .spread { justify-content: space-between }
 .about { max-width: 44rem; margin: 1.25rem auto 0; font-size: 0.875rem; text-align: center; text-wrap: balance }
 
@@ -77,4 +80,8 @@ fieldset.bare:disabled { opacity: 0.5 }
 
 @media (max-width: 56rem) {
   .stage { grid-template-columns: minmax(0, 1fr) }
+}
+
+@media (max-height: 30rem) {
+  [data-kind] { font-size: 0.75rem }
 }
