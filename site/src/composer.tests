@@ -54,6 +54,18 @@ test "the computer's keys write and change notes, but not from a field or anothe
   expect notes_in(tab) == "C4 C♯5"
 }
 
+test "the piano stays under the finger on a phone that's turned sideways" {
+  tab = written("")
+  tab.resize(800, 340)
+  tab.hover("G5")
+  tab.scroll_by("G5", 0, 60)
+  wait(1s)
+  place = tab.bounding_box("G5")
+  tab.tap("G5")
+  wait(1s)
+  expect notes_in(tab) == "G5" and tab.bounding_box("G5") == place
+}
+
 test "a tune that's too short or too narrow is told so" {
   tab = written("C4 C4 C♯4")
   expect tab.is_visible("Add at least 1 more note.") and tab.is_disabled("Hide it")
