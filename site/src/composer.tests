@@ -66,6 +66,25 @@ test "the piano stays under the finger on a phone that's turned sideways" {
   expect notes_in(tab) == "G5" and tab.bounding_box("G5") == place
 }
 
+test "whatever moves the cursor, the notes scroll to it and the page stays still" {
+  set_time_limit(120s)
+  (width, height) = each((800, 340), (340, 500))
+  tab = written("")
+  tab.click("When the Saints Go Marching In")
+  tab.resize(width, height)
+  for control in ["Previous note", "Next note", "C6", "Delete"] {
+    tab.hover(control)
+    tab.scroll_by(control, 0, tab.bounding_box(control).y - 20.0)
+    wait(1s)
+    place = tab.bounding_box(css(".piano"))
+    for _ in 0..6 { tab.tap(control) }
+    wait(1s)
+    expect tab.bounding_box(css(".piano")) == place
+    (roll, cursor) = (tab.bounding_box(css(".roll")), tab.bounding_box(css("#cursor")))
+    expect roll.x < cursor.x < roll.x + roll.width
+  }
+}
+
 test "a tune that's too short or too narrow is told so" {
   tab = written("C4 C4 C♯4")
   expect tab.is_visible("Add at least 1 more note.") and tab.is_disabled("Hide it")
