@@ -1,5 +1,6 @@
 // Draws the notes that are being written, from left to right. One can be picked, or dragged to
 // another pitch.
+import browser
 import ./editor
 import ./tune { Note, Pitch, highest_key, length_name, lowest_key, pitch_name }
 
@@ -36,7 +37,11 @@ pub view Roll(notes: [Note], sounding: Int?) {
     restart on editor.cursor
 
     await next_draw()
+
+    // The page is put back where it was, or the piano would move from under a finger.
+    top = window.scroll_y.round().to_int() else panic("a page's scroll is finite")
     Window.scroll_into_view("cursor")
+    Window.scroll("html", 0, top)
   }
 
   <div class="roll" id="roll" role="group" aria-label="Notes" tabindex="-1">
