@@ -114,6 +114,15 @@ test "a wrong guess costs five seconds, and doesn't move the reveal on" {
   expect tab.texts(css(".reading")) == ["same register", "same instrument", "15% right"]
 }
 
+test "a guess that's half typed is still there after listening some more" {
+  tab = stopped_after(1s)
+  tab.type("Its name", "Ode to")
+  tab.click("Keep listening")
+  listen_for(1s)
+  tab.click("I know it!")
+  expect tab.value("Its name") == "Ode to"
+}
+
 // Names the tune `title`, and makes one guess at it when the clock shows 0:00.9.
 fn after_guessing(name: Str, title: Str) -> BrowserTab {
   tab = open_tab("/")
