@@ -1,3 +1,4 @@
+import random
 import test_tabs { BrowserTab, css, open_tab }
 import ./helpers { FakeSpeaker, every_other, listen_for, sounds_heard, starts_heard }
 import ./speaker { Speaker }
@@ -121,6 +122,35 @@ test "a guess that's half typed is still there after listening some more" {
   listen_for(1s)
   tab.click("I know it!")
   expect tab.value("Its name") == "Ode to"
+}
+
+test "what a friend has typed stays until they send it, whatever they do in between" {
+  var rng = random.new(each(0..4))
+  tab = stopped_after(1s)
+  var unsent = ""
+  for _ in 0..12 {
+    match rng.below(4) {
+      0 => {
+        unsent.add("z")
+        tab.type("Its name", unsent)
+      }
+      1 => {
+        tab.press_in("Its name", "enter")
+        unsent.clear()
+      }
+      2 => {
+        tab.hide()
+        tab.show()
+      }
+      else => {
+        tab.click("Keep listening")
+        listen_for(200ms)
+        tab.click("I know it!")
+      }
+    }
+
+    expect tab.value("Its name") == unsent
+  }
 }
 
 // Names the tune `title`, and makes one guess at it when the clock shows 0:00.9.
