@@ -34,6 +34,7 @@ table Phase | heading: Str                | advice: Str                         
 view Game(puzzle: Puzzle) {
   var round = Round()
   var has_started = false
+  var unsent_guess = ""
   live weave = Weave(puzzle.tune, puzzle.seed)
   live clock = player(@weave, puzzle.destination, :revealing(puzzle.plan))
   live phase: Phase = if @clock.is_playing {
@@ -74,6 +75,7 @@ view Game(puzzle: Puzzle) {
         <hgroup><h2>{@phase.heading}</h2><p>{@phase.advice}</p></hgroup>
         if @phase == :naming {
           <Answer
+            name={edit @unsent_guess}
             misses={@round.misses}
             on.guess={@round.guess(Guess { name: value, time: @clock.elapsed }, puzzle.title)}
             on.give_up={@round.give_up(@clock.elapsed)}
@@ -84,9 +86,7 @@ view Game(puzzle: Puzzle) {
   }
 }
 
-view Answer(misses: [Guess], on.guess: Text, on.give_up) {
-  var name = ""
-
+view Answer(edit name: Text, misses: [Guess], on.guess: Text, on.give_up) {
   fn submit() {
     on.guess(@name.trim())
     @name = ""
