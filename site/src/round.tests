@@ -26,6 +26,14 @@ expect names_match("twinkle twinkel", "Twinkle, Twinkle, Little Star")
 expect names_match("twinkle,twinkle", "Twinkle, Twinkle, Little Star")
 expect names_match("happy birthdy to you", "Happy Birthday")
 
+// A keyboard, or text that's pasted, may have other spaces, dashes, capitals and digits.
+expect names_match("Happy Birthday", "Happy\u{a0}Birthday\u{a0}to\u{a0}You")
+expect names_match("さくら さくら", "さくら\u{3000}さくら\u{3000}やよい")
+expect names_match("Greensleeves", "Greensleeves—Tudor")
+expect names_match("GRÜSS GOTT", "Grüß Gott")
+expect names_match("KIRMIZI", "Kırmızı")
+expect names_match("第9", "第９")
+
 // These name other tunes, or too little of this one.
 expect not names_match("Symphony No. 9", "Symphony No. 5")
 expect not names_match("Beethoven's 9th", "Beethoven's 5th")
