@@ -85,6 +85,34 @@ test "a title with another number in it is another tune, wherever the number is"
   }
 }
 
+// These are too short for a slip to be forgiven, so none can hide a difference.
+const short_words: List<Text> = ["süß", "ışık", "οδός", "ёж", "go", "第9", "5", "さくら"]
+
+const gaps: List<Text> = [" ", "\t", "\u{a0}", "\u{202f}", "\u{3000}", "-", "\u{2011}", "–", "—"]
+
+fn retyped(words: [Text], edit rng: random.Rng) -> Text {
+  var text = ""
+  for word in words {
+    cased = if rng.below(2) == 0 { unicode.upper(word) } else { unicode.nfd(word) }
+    text.add(if rng.below(2) == 0 { cased.replace("9", "９").replace("5", "٥") } else { cased })
+    text.add(gaps[rng.below(gaps.size)])
+  }
+
+  text
+}
+
+test "how its spaces, dashes, capitals and digits are typed never changes a verdict" (seed: u64) {
+  var rng = random.new(seed)
+  title = List.filled_by(1 + rng.below(4), _ => copy short_words[rng.below(short_words.size)])
+  for from in 0..title.size {
+    for to in from + 1..=title.size {
+      guess = title[from..to]
+      expect names_match(retyped(guess, edit rng), retyped(title, edit rng))
+        == names_match(guess.join(" "), title.join(" "))
+    }
+  }
+}
+
 // The rest of this file is a slow model of the rule for guesses, which shares no code with it.
 data Word { typed: Text, plain: Text }
 
