@@ -77,7 +77,7 @@ fn names_match(guess: Str, title: Str) -> Bool {
 // Some words in a row from a name.
 data Run {
   spelling: Text,  // This has no spaces.
-  digits: List<Int>,
+  digits: List<u8>,
   length: Int,  // This is in characters, with one space between words.
   starts_name: Bool,
   ends_name: Bool,
@@ -95,7 +95,7 @@ fn long_runs(name: Str) -> List<Run> {
       if 2 * length < name_length { continue }
       runs.push(Run {
         spelling: text.replace(" ", ""),
-        digits: digits_in(text),
+        digits: text.bytes.filter(byte => byte.is_digit()),
         length,
         starts_name: from == 0,
         ends_name: to == words.size,
@@ -137,22 +137,19 @@ fn slips_between(first: Str, second: Str) -> Int {
   slips[letters.size]
 }
 
-fn digits_in(text: Str) -> List<Int> {
-  var digits = List<Int>()
-  for character in text.chars {
-    if unicode.digit_value(character) is some(digit) { digits.push(digit) }
-  }
-
-  digits
-}
-
-// Drops case, accents and punctuation.
+// Drops case, accents and punctuation. Any kind of space or dash ends a word.
 fn plain_words(name: Str) -> Text {
   var plain = ""
-  for character in unicode.nfd(unicode.lower(name)).chars {
-    if unicode.is_letter(character) or unicode.is_digit(character) { plain.push_char(character) }
-    if character is ' ' | '-' { plain.push(' ') }
+  for character in unicode.nfd(name).chars {
+    if unicode.digit_value(character) is some(digit) {
+      plain.add("{digit}")
+    } else if unicode.is_letter(character) {
+      plain.push_char(character)
+    } else if character.is_space() or unicode.category(character) == :dash_punctuation {
+      plain.push(' ')
+    }
   }
 
-  plain.words().list().join(" ")
+  // Some letters are the same only as capitals, like ß and ss, or ı and i.
+  unicode.upper(unicode.lower(plain)).words().list().join(" ")
 }
