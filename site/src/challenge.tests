@@ -1,5 +1,5 @@
 import random
-import test_tabs { BrowserTab, css, open_tab }
+import test_tabs { BrowserTab, css, open_blank_tab, open_tab }
 import ./helpers { FakeSpeaker, every_other, listen_for, sounds_heard, starts_heard }
 import ./speaker { Speaker }
 
@@ -207,6 +207,18 @@ test "a link that's cut short is refused, even if the version's byte was pasted 
   code = (tab.copied() else "").cut('#').1 else ""
   expect Puzzle.from_code(code) is not none
   for size in 0..code.size { expect Puzzle.from_code(code.first_bytes(size)) is none }
+}
+
+test "a link that's cut short is refused, even if its title was saved with the version's byte" {
+  tab = open_blank_tab()
+  notes = List.filled(4, `{"pitch":60,"length":2}`).join(",")
+  sheet = `{"title":"Ode\u0001 to Joy","notes":[` + notes + "]}"
+  tab.store(:local, "hidden-tune", `{"sheet":` + sheet + "}")
+  tab.visit("/")
+  for control in ["Challenge a friend", "Copy the link"] { tab.click(control) }
+  code = (tab.copied() else "").cut('#').1 else ""
+  for size in 0..code.size { expect Puzzle.from_code(code.first_bytes(size)) is none }
+  expect Puzzle.from_code(code)?.title == "Ode to Joy"
 }
 
 test "a tune with no name can't be sent" {
