@@ -64,12 +64,10 @@ spec fn spells_ramp(bytes: [u8], at: Int, ramp: Ramp) -> Bool {
 // The friend gets just the tune, seed and reveal that the player sent.
 pub proof fn comes_back(puzzle: Puzzle) { claim Puzzle.from_code(puzzle.code()) == puzzle }
 
-// A link that's lost its end is refused, so long as no byte of its title can pass for the version.
+// A link that's lost its end is refused.
 pub proof fn is_refused_when_cut(puzzle: Puzzle, kept: Size) {
   spec whole = puzzle.bytes()
-  claim if kept < whole.size and not puzzle.title.bytes.has(version) {
-    read_puzzle(whole[..kept]) is none
-  }
+  claim if kept < whole.size { read_puzzle(whole[..kept]) is none }
 }
 
 // The code keeps the answer from a glance, and no more than that.
