@@ -3,7 +3,7 @@ import ./controls { PlayButton }
 import ./picture { picture_of }
 import ./plan { Plan, clock_text, fewest_seconds, most_seconds }
 import ./player { player }
-import ./puzzle { Puzzle }
+import ./puzzle { Puzzle, answer_of }
 import ./ring { Ring }
 import ./share { Share }
 import ./studio
@@ -12,7 +12,7 @@ import ./weave { Weave }
 
 pub view Arrange(weave: Weave, on.name) {
   live puzzle = Puzzle {
-    title: studio.sheet.title,
+    title: answer_of(studio.sheet.title),
     tune: weave.tune,
     seed: studio.seed,
     destination: studio.destination,

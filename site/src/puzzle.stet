@@ -7,7 +7,16 @@ import ./tune { Note, Pitch, Tempo, Tune, lowest_key }
 
 // The decoys are woven again from the seed, so a link that's been tampered with can't break their
 // rules.
-pub data Puzzle { title: Title, tune: Tune, seed: u16, destination: Destination, plan: Plan }
+pub data Puzzle { title: Answer, tune: Tune, seed: u16, destination: Destination, plan: Plan }
+
+// The version's byte ends a link. If a title had it, a link cut short there would seem to be whole.
+pub type Answer = Title where not it.has(version)
+
+pub fn answer_of(title: Title) -> Answer {
+  claim if not title.has(version) { result == title }
+
+  if title.has(version) { title.replace("\u{1}", "") } else { title }
+}
 
 // The bytes are a header, one for each note, the title, and then the version. With the version
 // last, a link that's been cut short is refused. The header has:
@@ -129,7 +138,7 @@ fn read_puzzle(all_bytes: [u8]) -> Puzzle? {
   }
 
   Puzzle {
-    title: try Title.of(try bytes[title_start..].utf8()),
+    title: answer_of(try Title.of(try bytes[title_start..].utf8())),
     tune: try Tune.from_notes(notes, try Tempo.of(bytes[15])),
     seed: try bytes.be16(0),
     destination: try read_destination(bytes[2..5]),

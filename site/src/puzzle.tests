@@ -21,6 +21,12 @@ test "the layout of a code stays the same" {
     == codec.from_hex(header + "001122c7" + "46c3bc72" + "01")
 }
 
+test "a link that was sent with the version's byte in its title still opens" {
+  header = "0102" + "000201" + "2d2864011450010a4601" + "78" + "04"
+  bytes = codec.from_hex(header + "001122c7" + "4601c3bc72" + "01") else panic("that's hex")
+  expect Puzzle.from_code(codec.base64_url(bytes)) == sample()
+}
+
 test "a code that's cut short anywhere is refused" {
   code = sample().code()
   for size in 0..code.size { expect Puzzle.from_code(code.first_bytes(size)) is none }

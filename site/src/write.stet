@@ -48,8 +48,7 @@ pub view Write(on.done) {
 
 view TitleField() {
   fn rename(typed: Str) {
-    // This invisible character ends a link, so one that was cut short there would seem to be whole.
-    title = Title.of(typed.replace("\u{1}", "")) else return
+    title = Title.of(typed) else return
     studio.revise(Sheet { ..studio.sheet, title, is_title_typed: true }, field: :title)
   }
 
