@@ -115,6 +115,15 @@ test "deleting notes while they play stops the sound once too few are left" {
   expect Speaker.hush.calls.size == 1 and tab.count(css(".sounding")) == 0
 }
 
+test "no note stays lit once the tune has stopped, whatever stopped it" {
+  tab = written("C4 D4 E4 G4")
+  tab.click("Hear it")
+  listen_for(1s)
+  expect tab.count(css(".sounding")) == 1
+  tab.click(each("Stop", "Delete", "Undo", "Start afresh", "Tap the rhythm"))
+  expect Speaker.hush.calls.size == 1 and tab.count(css(".sounding")) == 0
+}
+
 test "deleting all of a borrowed song drops its name" {
   tab = written("")
   tab.click("Jingle Bells")
