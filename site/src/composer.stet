@@ -45,7 +45,7 @@ pub view Composer() {
     </div>
     <Roll
       notes={studio.sheet.notes}
-      sounding={if studio.weave is none { none } else { @sounding }}
+      sounding={if studio.weave is none or @is_tapping { none } else { @sounding }}
     />
     <NoteTools/>
     <Piano on.play={editor.add_note(value)}/>
