@@ -1,6 +1,8 @@
+import random
 import test_tabs { BrowserTab, css, open_tab }
 import ./helpers { FakeSpeaker }
 import ./speaker { Speaker }
+import ./tune { length_name, pitch_name }
 
 with test_tabs, Speaker = FakeSpeaker {}
 
@@ -45,4 +47,100 @@ test "a tune that a borrowed song replaced is on the shelf after a reload" {
   expect notes_in(tab) == "C4 F4 F4 F4 C4 G4 E4 F4"
   expect tab.value(name_field) == "Here Comes the Bride" and tab.value("Tempo") == "200"
   expect shelf_in(tab) == ["Here Comes the Bride 8 notes"]
+}
+
+// A tune as the editor shows it.
+data Seen { name: Text, notes: List<Text>, tempo: Text }
+
+fn seen_in(tab: BrowserTab) -> Seen {
+  notes = List.filled_by(tab.count(css(".note")), at => {
+    tab.name_of(css(".roll button:nth-of-type({at + 1})"))
+  })
+
+  Seen { name: tab.value(name_field), notes, tempo: tab.value("Tempo") }
+}
+
+fn seen_of(song: Song) -> Seen {
+  var notes = List<Text>()
+  for at, note in song.tune().notes {
+    notes.push("Note {at + 1}: {pitch_name(note.pitch)}, length {length_name(note.length)}")
+  }
+
+  Seen { name: song.title, notes, tempo: "{song.tempo}" }
+}
+
+fn label_of(tune: Seen) -> Text {
+  name = if tune.name == "" { "Untitled" } else { tune.name }
+  "{name} {tune.notes.size.with_noun("note", "notes")}"
+}
+
+fn shelved_at(at: Int) -> Text { css(".shelf li:nth-child({at + 1}) .shelved") }
+
+// There are few names, notes and tempos, so that tunes often match in all but one of them.
+test "no tune is lost to whatever replaces it, and each comes back as it was" {
+  set_time_limit(120s)
+  var rng = random.new(each(0..8))
+  both = [writing(), writing()]
+  songs = Song.all.map(seen_of)
+  var kept = List<Seen>()
+  for _ in 0..50 {
+    tab = both[rng.below(2)]
+    before = seen_in(tab)
+    var opened: Seen? = none
+    match rng.below(10) {
+      0 | 1 => tab.click(["C4", "G4"][rng.below(2)])
+      2 => tab.type(name_field, ["", "Mine", "Jingle Bells"][rng.below(3)])
+      3 => tab.type("Tempo", ["180", "200"][rng.below(2)])
+      4 | 5 => {
+        control = ["Undo", "Redo", "Longer", "Higher", "Delete"][rng.below(5)]
+        if tab.is_enabled(control) { tab.click(control) }
+      }
+      6 => {
+        song = [Song.bells, Song.joy][rng.below(2)]
+        tab.click(song.title)
+        opened = seen_of(song)
+      }
+      7 if not before.notes.is_empty() => {
+        tab.click("Start afresh")
+        opened = Seen { name: "", notes: [], tempo: "180" }
+      }
+      8 if not kept.is_empty() => {
+        at = rng.below(kept.size)
+        tab.click(shelved_at(at))
+        opened = kept[at]
+      }
+      else => reopen(tab)
+    }
+
+    if opened is some(tune) {
+      expect seen_in(tab) == tune
+      if not (before.notes.is_empty() or songs.has(before) or kept.has(before)) {
+        kept.insert(0, before)
+      }
+    }
+
+    for either in both { expect shelf_in(either) == kept.map(label_of) }
+  }
+
+  reopen(both[0])
+  expect not kept.is_empty()
+  for at, tune in kept {
+    // The first press may shelve one more.
+    both[0].click(shelved_at(at + shelf_in(both[0]).size - kept.size))
+    expect seen_in(both[0]) == tune
+  }
+}
+
+test "no tune is lost to whatever replaces it while the browser's storage is full" {
+  tab = after_the_bride()
+  write(tab, "C4 D4 E4 G4", "Mine")
+  tab.set_storage_full(true)
+  control = each("Ode to Joy", "Start afresh", "Here Comes the Bride 8 notes")
+  tab.click(control)
+
+  // Once there's room, any change saves whatever is in the editor.
+  tab.set_storage_full(false)
+  for step in ["Challenge a friend", "Tone"] { tab.click(step) }
+  reopen(tab)
+  expect notes_in(tab) == "C4 D4 E4 G4" or shelf_in(tab).has("Mine 4 notes")
 }
