@@ -24,9 +24,14 @@ pub fn audition(pitch: Pitch) {
   }
 }
 
-pub fn start_from(sheet: Sheet) {
-  studio.revise(sheet)
-  @placed_cursor = none
+pub action start_from(sheet: Sheet) {
+  queue if running
+
+  if await studio.open(sheet) {
+    @placed_cursor = none
+  } else {
+    toasts.show("This browser couldn’t save your tune, so it hasn’t been replaced.", kind: :error)
+  }
 }
 
 pub fn add_note(pitch: Pitch) {

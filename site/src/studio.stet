@@ -5,6 +5,7 @@ import extra/undo
 import ./plan { Plan }
 import ./separation { Destination }
 import ./sheet { Sheet, sheet_of }
+import ./shelf { is_only_copy, newest_first, next_key }
 import ./songbook { Song }
 import ./tune { Tune }
 import ./weave { Weave }
@@ -38,6 +39,10 @@ live work = storage.slot(
   on.outside_change: forget_stale_history(),
 )
 
+// Each tune is a record of its own, so there's room for any number, and two tabs can add at once.
+live shelf = storage.records<Sheet>("hidden-tune-shelf")
+
+pub live shelved = newest_first(@shelf.all)
 pub live sheet = @work.value.sheet
 pub live seed = @work.value.seed
 pub live destination = @work.value.destination
@@ -50,6 +55,36 @@ pub fn revise(revised: Sheet, field: Field? = none) {
   if revised == @sheet { return }
   if field is none or field != @last_field { @history.record(@sheet) }
   save(revised, field)
+}
+
+// Replaces the tune that's being written, once that's safe on the shelf. Returns false, and leaves
+// the tune as it is, if it couldn't be put there.
+pub fn open(opened: Sheet) -> Bool {
+  await until not @shelf.is_loading
+
+  // The tune may change while it's being shelved, here or in another tab.
+  loop {
+    @work.read_again()
+    if not is_only_copy(@sheet, @shelf.all) { break }
+    if not await shelve(@sheet) { return false }
+  }
+
+  revise(opened)
+  true
+}
+
+// Waits until the tune is on disk, and returns false if it can't be saved.
+fn shelve(written: Sheet) -> Bool {
+  id = next_key(@shelf.all, Clock.now(), Random.bytes(16))
+  @shelf.set(id, written)
+  await until @shelf.is_saved or @shelf.has_failed
+
+  // In a browser that saves nothing at all, the shelf lasts as long as the editor would have.
+  if @shelf.is_saved or (@shelf.is_unavailable and @work.has_failed) { return true }
+
+  // A copy that's not on disk mustn't pass for one that is.
+  @shelf.remove(id)
+  false
 }
 
 pub fn undo_revision() {

@@ -1,5 +1,5 @@
 import random
-import test_tabs { BrowserTab, css, open_tab }
+import test_tabs { BrowserTab, becomes_true, css, open_tab }
 import ./helpers { FakeSpeaker }
 import ./speaker { Speaker }
 import ./tune { length_name, pitch_name }
@@ -47,6 +47,105 @@ test "a tune that a borrowed song replaced is on the shelf after a reload" {
   expect notes_in(tab) == "C4 F4 F4 F4 C4 G4 E4 F4"
   expect tab.value(name_field) == "Here Comes the Bride" and tab.value("Tempo") == "200"
   expect shelf_in(tab) == ["Here Comes the Bride 8 notes"]
+}
+
+test "a song is shelved only once it's been changed" {
+  tab = writing()
+  for control in ["Ode to Joy", "Start afresh", "Jingle Bells"] { tab.click(control) }
+  expect not tab.is_visible("Your tunes")
+  tab.type("Tempo", "150")
+  tab.click("Jingle Bells")
+  expect shelf_in(tab) == ["Jingle Bells 11 notes"] and tab.value("Tempo") == "200"
+  tab.click("Jingle Bells 11 notes")
+  expect tab.value("Tempo") == "150"
+}
+
+test "editing a shelved tune makes another, and Undo takes neither off the shelf" {
+  tab = after_the_bride()
+  for control in ["Here Comes the Bride 8 notes", "G4", "Here Comes the Bride 8 notes"] {
+    tab.click(control)
+  }
+
+  both: List<Text> = ["Here Comes the Bride 9 notes", "Here Comes the Bride 8 notes"]
+  expect notes_in(tab) == "C4 F4 F4 F4 C4 G4 E4 F4" and shelf_in(tab) == both
+  expect tab.texts(css(".shelved[aria-pressed=true]")) == [both[1]]
+  tab.click("Undo")
+  expect notes_in(tab) == "C4 F4 F4 F4 C4 G4 E4 F4 G4" and shelf_in(tab) == both
+  tab.click("Start afresh")
+  expect notes_in(tab) == "" and shelf_in(tab) == both
+}
+
+test "two tabs share the shelf" {
+  (first, second) = (writing(), writing())
+  write(first, "C4", "One")
+  first.click("Start afresh")
+  write(second, "D4", "Two")
+  second.click("Start afresh")
+  for tab in [first, second] {
+    expect shelf_in(tab) == ["Two 1 note", "One 1 note"]
+    reopen(tab)
+    expect shelf_in(tab) == ["Two 1 note", "One 1 note"]
+  }
+}
+
+test "a tune that another tab has only just saved is shelved, though this one hasn't shown it" {
+  tab = writing()
+  theirs = `{"sheet":{"title":"Theirs","notes":[{"pitch":60,"length":2}]}}`
+  tab.store(:unsent, "hidden-tune-work", theirs, is_heard: false)
+  tab.click("Ode to Joy")
+  expect shelf_in(tab) == ["Theirs 1 note"] and tab.value(name_field) == "Ode to Joy"
+}
+
+test "a shelved tune opens with the decoys and the reveal as they're set now" {
+  tab = after_the_bride()
+  tab.click("Here Comes the Bride 8 notes")
+  for control in ["Listen", "New decoys", "bell", "Challenge a friend", "Tone"] {
+    tab.click(control)
+    expect not tab.is_visible("Your tunes")
+  }
+
+  link = tab.attribute(css("a.button"), "href")
+  for control in ["Write a tune", "Ode to Joy", "Here Comes the Bride 8 notes"] {
+    tab.click(control)
+  }
+
+  tab.click("Challenge a friend")
+  expect tab.attribute(css("a.button"), "href") == link
+  tab.click("Let them play here")
+  expect not tab.is_visible("Your tunes")
+}
+
+test "a name of only spaces is shown as Untitled, and comes back as it was typed" {
+  tab = writing()
+  write(tab, "C4", " \u{3000}")
+  for control in ["Start afresh", "Untitled 1 note"] { tab.click(control) }
+  expect tab.value(name_field) == " \u{3000}"
+}
+
+test "a tune that can't be shelved stays in the editor, and is shelved once there's room" {
+  tab = writing()
+  write(tab, "C4 D4", "Mine")
+  tab.set_storage_full(true)
+  for _ in 0..2 { tab.click("Ode to Joy") }
+  expect tab.is_visible("This browser couldn’t save your tune, so it hasn’t been replaced.")
+  expect notes_in(tab) == "C4 D4" and shelf_in(tab).is_empty()
+  tab.set_storage_full(false)
+  tab.click("Ode to Joy")
+  reopen(tab)
+  expect tab.value(name_field) == "Ode to Joy" and shelf_in(tab) == ["Mine 2 notes"]
+}
+
+test "a long shelf with long names leaves the piano where it was, and fits the screen" {
+  set_time_limit(120s)
+  (width, height) = each((1280, 800), (340, 700))
+  tab = writing()
+  tab.resize(width, height)
+  piano = tab.bounding_box(css(".piano"))
+  saved = `{"notes":[{"pitch":60,"length":2}],"title":"` + "W".repeat(60) + `"}`
+  for at in 0..30 { tab.store_file("hidden-tune-shelf/{at}", saved) }
+  expect becomes_true(10s, () => tab.count(css(".shelved")) == 30)
+  expect tab.bounding_box(css(".piano")) == piano
+  expect not tab.overflows_horizontally(css("html, .shelf ul"))
 }
 
 // A tune as the editor shows it.

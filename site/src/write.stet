@@ -6,6 +6,7 @@ import ./sheet { Sheet, Title, most_title_characters, sheet_of }
 import ./songbook { Song }
 import ./studio
 import ./tune { fastest_tempo, slowest_tempo }
+import ./your_tunes { YourTunes }
 
 pub view Write(on.done) {
   <div class="write">
@@ -43,6 +44,7 @@ pub view Write(on.done) {
         "Hide it"<Icon name={icons.arrow_right}/>
       </button>
     </div>
+    <YourTunes/>
   </div>
 }
 
