@@ -71,6 +71,10 @@ hgroup p { margin-top: 0.5rem }
 /* A toast may hold a link, which has no spaces to break at. */
 [data-kind] { overflow-wrap: anywhere }
 
+/* A question may hold a tune's name, which needn't have any either. */
+dialog.confirm { overflow-wrap: anywhere }
+dialog.confirm h2 { font-size: 1.4rem }
+
 .spread { justify-content: space-between }
 .about { max-width: 44rem; margin: 1.25rem auto 0; font-size: 0.875rem; text-align: center; text-wrap: balance }
 

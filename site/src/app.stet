@@ -1,16 +1,22 @@
 import router
 import site
+import widgets/dialog
 import widgets/toasts
 import ./challenge { Challenge }
 import ./editor
 import ./player
 import ./speaker { Speaker, WebAudio }
+import ./studio
 import ./workshop { Workshop }
+import ./your_tunes
 
 with Speaker = WebAudio {}
 
 // All that's heard is a step of a weave, or a note that the player has just played or picked.
 claim never uses Speaker.play except [player.play_step, editor.audition]
+
+// Only the button that asks first removes a tune from the shelf.
+claim never uses studio.remove_shelved except [your_tunes.ask_to_remove]
 
 const config = site.Config { base: "./" }
 
@@ -19,5 +25,6 @@ view Page() {
   code = router.fragment()
 
   if code.is_empty() { <Workshop/> } else { <Challenge key={code} code={code}/> }
+  <dialog.ConfirmDialog/>
   <toasts.ToastList/>
 }

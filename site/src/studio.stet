@@ -87,6 +87,8 @@ fn shelve(written: Sheet) -> Bool {
   false
 }
 
+pub fn remove_shelved(id: Str) { @shelf.remove(id) }
+
 pub fn undo_revision() {
   var revised = copy @sheet
   if @history.undo(edit revised) { save(revised, none) }

@@ -27,6 +27,8 @@ fn write(tab: BrowserTab, keys: Str, name: Str) {
 
 fn notes_in(tab: BrowserTab) -> Text { tab.texts(css(".note")).join(" ") }
 
+fn agree() -> Text { css("dialog button", text: "Remove") }
+
 fn shelf_in(tab: BrowserTab) -> List<Text> { tab.texts(css(".shelved")) }
 
 // The player has written a tune, borrowed a song over it, and reloaded.
@@ -73,6 +75,33 @@ test "editing a shelved tune makes another, and Undo takes neither off the shelf
   expect notes_in(tab) == "C4 F4 F4 F4 C4 G4 E4 F4 G4" and shelf_in(tab) == both
   tab.click("Start afresh")
   expect notes_in(tab) == "" and shelf_in(tab) == both
+}
+
+test "Remove asks first, and then the tune is gone for good" {
+  tab = after_the_bride()
+  write(tab, "C4 D4", "")
+  tab.click("Start afresh")
+  for control in ["Remove Untitled, 2 notes", "Keep it"] { tab.click(control) }
+  expect shelf_in(tab) == ["Untitled 2 notes", "Here Comes the Bride 8 notes"]
+
+  tab.click("Remove Untitled, 2 notes")
+  expect tab.is_visible("Remove “Untitled” from your tunes?")
+  tab.press("a")
+  tab.click(agree())
+  expect shelf_in(tab) == ["Here Comes the Bride 8 notes"] and notes_in(tab) == ""
+  reopen(tab)
+  expect shelf_in(tab) == ["Here Comes the Bride 8 notes"]
+  for control in ["Remove Here Comes the Bride, 8 notes", agree()] { tab.click(control) }
+  expect not tab.is_visible("Your tunes")
+}
+
+test "Remove takes the tune that it asked about, though another tab has shelved one meanwhile" {
+  (first, second) = (after_the_bride(), writing())
+  first.click("Remove Here Comes the Bride, 8 notes")
+  write(second, "C4", "Here Comes the Bride")
+  second.click("Start afresh")
+  first.click(agree())
+  for tab in [first, second] { expect shelf_in(tab) == ["Here Comes the Bride 1 note"] }
 }
 
 test "two tabs share the shelf" {
@@ -146,6 +175,8 @@ test "a long shelf with long names leaves the piano where it was, and fits the s
   expect becomes_true(10s, () => tab.count(css(".shelved")) == 30)
   expect tab.bounding_box(css(".piano")) == piano
   expect not tab.overflows_horizontally(css("html, .shelf ul"))
+  tab.click(css(".shelf li:last-child button", text: "Remove"))
+  expect not tab.overflows_horizontally(css("dialog"))
 }
 
 // A tune as the editor shows it.
@@ -186,7 +217,7 @@ test "no tune is lost to whatever replaces it, and each comes back as it was" {
     tab = both[rng.below(2)]
     before = seen_in(tab)
     var opened: Seen? = none
-    match rng.below(10) {
+    match rng.below(11) {
       0 | 1 => tab.click(["C4", "G4"][rng.below(2)])
       2 => tab.type(name_field, ["", "Mine", "Jingle Bells"][rng.below(3)])
       3 => tab.type("Tempo", ["180", "200"][rng.below(2)])
@@ -207,6 +238,14 @@ test "no tune is lost to whatever replaces it, and each comes back as it was" {
         at = rng.below(kept.size)
         tab.click(shelved_at(at))
         opened = kept[at]
+      }
+      9 if kept.size > 1 => {
+        at = rng.below(kept.size)
+        tab.click(css(".shelf li:nth-child({at + 1}) button", text: "Remove"))
+        is_agreed = rng.below(2) == 0
+        tab.click(if is_agreed { agree() } else { "Keep it" })
+        if is_agreed { _ = kept.remove(at) }
+        expect seen_in(tab) == before
       }
       else => reopen(tab)
     }

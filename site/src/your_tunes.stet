@@ -1,8 +1,9 @@
 // Shows the shelf, from which the player opens a tune again.
 import unicode
+import widgets/dialog
 import ./editor
 import ./sheet { Sheet }
-import ./shelf { is_same_tune }
+import ./shelf { Shelved, is_same_tune }
 import ./studio
 
 pub view YourTunes() {
@@ -10,7 +11,7 @@ pub view YourTunes() {
 
   <section class="shelf" aria-labelledby="your-tunes">
     <h3 id="your-tunes">"Your tunes"</h3>
-    <ul>
+    <ul tabindex="-1">
       for tune in studio.shelved {
         <li>
           <button
@@ -19,13 +20,35 @@ pub view YourTunes() {
             on.click={editor.start_from(tune.sheet)}
           >
             <span>"{name_of(tune.sheet)} "</span>
-            <small class="muted">{tune.sheet.notes.size.with_noun("note", "notes")}</small>
+            <small class="muted">{size_of(tune.sheet)}</small>
+          </button>
+          <button
+            class="ghost small"
+            aria-label="Remove {name_of(tune.sheet)}, {size_of(tune.sheet)}"
+            on.click={ask_to_remove(tune)}
+          >
+            "Remove"
           </button>
         </li>
       }
     </ul>
   </section>
 }
+
+action ask_to_remove(tune: Shelved) {
+  skip if running
+
+  is_agreed = await dialog.confirm(
+    "Remove “{name_of(tune.sheet)}” from your tunes?",
+    detail: "It has {size_of(tune.sheet)}. Undo won’t put it back on the shelf.",
+    accept: "Remove",
+    decline: "Keep it",
+    is_destructive: true,
+  )
+  if is_agreed { studio.remove_shelved(tune.id) }
+}
+
+fn size_of(sheet: Sheet) -> Text { sheet.notes.size.with_noun("note", "notes") }
 
 fn name_of(sheet: Sheet) -> Text {
   if unicode.trim(sheet.title).is_empty() { "Untitled" } else { sheet.title }
