@@ -36,5 +36,15 @@ class CrashTest(PageTest):
         self.click("Challenge a friend")
         self.wait_for(f"{LINK} == '{link}'")
 
+    def test_a_tune_is_on_the_shelf_if_the_browser_is_killed_as_soon_as_it_is_replaced(self):
+        self.open()
+        self.click("Write a tune", "C4", "Ode to Joy")
+        self.wait_for("document.querySelector('.details input').value == 'Ode to Joy'")
+
+        self.kill_and_restart()
+        self.open()
+        self.click("Write a tune", "Frère Jacques 15 notes")
+        self.wait_for("document.querySelector('[aria-label=\"Note 15: C4, length 1\"]')")
+
 
 unittest.main()
