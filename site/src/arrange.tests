@@ -1,4 +1,4 @@
-import test_tabs { css, open_tab, role }
+import test_tabs { BrowserTab, css, open_tab, role }
 import ./helpers { FakeSpeaker, listen_for, sounds_heard }
 import ./speaker { Speaker }
 
@@ -48,4 +48,30 @@ test "a preview follows the plan, and can be rewound" {
 
   tab.click("Rewind")
   expect tab.is_visible("Preview") and tab.is_visible("Play")
+}
+
+const warning =
+  "A slider starts before the first lap ends, so your friend won’t hear the whole tune hidden."
+
+fn arrange_song(tab: BrowserTab, title: Str) {
+  for control in ["Write a tune", title, "Challenge a friend"] { tab.click(control) }
+}
+
+test "a reveal that moves the very first decoy gets a warning" {
+  tab = open_tab("/")
+  for control in ["Challenge a friend", "Tone", "Position"] { tab.click(control) }
+  expect not tab.is_visible(warning)
+  tab.type("Pitch starts", "0")
+  tab.type("Pitch finishes", "0")
+  expect tab.is_visible(warning)
+}
+
+test "a first visit's reveal lets a song play through before anything moves" {
+  tab = open_tab("/")
+  tab.click("Challenge a friend")
+  expect tab.texts(css(".reading"))
+    == ["18–45 s, to 24 semitones higher", "14–36 s, to 100% pluck", "9–32 s, to 100% right"]
+  expect tab.is_visible("One lap of the tune takes 5.6 seconds.")
+  arrange_song(tab, "When the Saints Go Marching In")
+  expect tab.is_visible("One lap of the tune takes 7.9 seconds.")
 }
