@@ -1,6 +1,12 @@
+import json
+import random
 import test_tabs { BrowserTab, css, open_tab, role }
 import ./helpers { FakeSpeaker, listen_for, sounds_heard }
+import ./plan { Ramp }
+import ./sheet { Sheet }
+import ./songbook { Song }
 import ./speaker { Speaker }
+import ./tune { Note }
 
 with test_tabs, Speaker = FakeSpeaker {}
 
@@ -74,4 +80,55 @@ test "a first visit's reveal lets a song play through before anything moves" {
   expect tab.is_visible("One lap of the tune takes 5.6 seconds.")
   arrange_song(tab, "When the Saints Go Marching In")
   expect tab.is_visible("One lap of the tune takes 7.9 seconds.")
+}
+
+// Plays the puzzle that's been arranged as a friend would, for a little over `time`, and expects
+// that nothing sets the decoys of its first lap apart from its notes.
+fn expect_first_lap_hidden(tab: BrowserTab, notes: [Note], time: Duration) {
+  for control in ["Let them play here", "Start"] { tab.click(control) }
+  listen_for(time + 200ms)
+  pitches = notes.map(note => note.pitch).sorted()
+  for sound in sounds_heard()[..2 * notes.size] {
+    expect sound.tone == :plain and sound.pan == 0
+    expect pitches[0] <= sound.pitch <= pitches[pitches.size - 1]
+  }
+}
+
+test "on a first visit, every song gets no warning, and its friend hears a whole lap hidden" {
+  song = each(Song.all)
+  tab = open_tab("/")
+  arrange_song(tab, song.title)
+  expect not tab.is_visible(warning)
+  expect_first_lap_hidden(tab, song.tune().notes, 8s)
+}
+
+test "the player is warned when a slider starts early, and otherwise a whole lap is hidden" {
+  var rng = random.new(each(0..30))
+  notes = List.filled_by(rng.between(4, 10), _ => {
+    Note { pitch: rng.between(60, 72), length: rng.between(1, 4) }
+  })
+
+  tempo = 5 * rng.between(16, 48)
+  always_used = rng.below(3)
+  ramps = List.filled_by(3, at => {
+    from = 5 * rng.below(12)
+    Ramp { from, to: from + 5 * rng.below(3), is_used: at == always_used or rng.below(2) == 0 }
+  })
+
+  [pitch, tone, position] = ramps else panic("there are three")
+  plan = Plan { seconds: 5 * rng.between(3, 6), pitch, tone, position }
+
+  tab = open_tab("/")
+  sheet = json.encode(Sheet { title: "Mine", notes, tempo })
+  tab.store(:unsent, "hidden-tune-work", "\{\"sheet\":{sheet},\"plan\":{json.encode(plan)}}")
+  tab.click("Challenge a friend")
+
+  // A lap takes 30 * half_beats / tempo seconds.
+  half_beats = notes.sum(note => note.length)
+  is_early =
+    ramps.any(ramp => ramp.is_used and ramp.from * plan.seconds * tempo < 3000 * half_beats)
+  expect tab.is_visible(warning) == is_early
+  tenths = (600 * half_beats + tempo) / (2 * tempo)
+  expect tab.is_visible("One lap of the tune takes {tenths / 10}.{tenths % 10} seconds.")
+  if not is_early { expect_first_lap_hidden(tab, notes, 100ms * tenths) }
 }
