@@ -11,3 +11,7 @@
   font-size: clamp(0.75rem, 2.6cqw, 1rem);
   font-variant-numeric: tabular-nums;
 }
+
+/* There's always room for the warning, or the panel would move a slider that's being dragged. */
+.lap { font-size: 0.875rem }
+.lap .warning { min-height: 2lh }

@@ -1,7 +1,8 @@
 // The screen where the player arranges a reveal, previews it and sends it.
 import ./controls { PlayButton }
+import ./mix { lap_time }
 import ./picture { picture_of }
-import ./plan { Plan, clock_text, fewest_seconds, most_seconds }
+import ./plan { Plan, clock_text, fewest_seconds, most_seconds, seconds_text }
 import ./player { player }
 import ./puzzle { Puzzle, answer_of }
 import ./ring { Ring }
@@ -58,6 +59,16 @@ pub view Arrange(weave: Weave, on.name) {
         time={@preview.elapsed}
         on.arrange={studio.arrange(value)}
       />
+      <div class="lap">
+        <p class="muted">
+          "One lap of the tune takes {seconds_text(lap_time(weave.tune))} seconds."
+        </p>
+        <p class="warning" role="status">
+          if studio.plan.starts_early(weave.tune) {
+            "A slider starts before the first lap ends, so your friend won’t hear the whole tune hidden."
+          }
+        </p>
+      </div>
       <Share puzzle={@puzzle} on.name={on.name()}/>
     </section>
   </div>

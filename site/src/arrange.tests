@@ -1,9 +1,9 @@
 import json
 import random
-import test_tabs { BrowserTab, css, open_tab, role }
+import test_tabs { BrowserTab, TabStorageArea, css, open_tab, role }
 import ./helpers { FakeSpeaker, listen_for, sounds_heard }
 import ./plan { Ramp }
-import ./sheet { Sheet }
+import ./sheet { Sheet, sheet_of }
 import ./songbook { Song }
 import ./speaker { Speaker }
 import ./tune { Note }
@@ -21,7 +21,7 @@ test "the lanes show what was arranged, even after a reload" {
   tab.reload()
   tab.click("Challenge a friend")
   expect tab.texts(css(".reading"))
-    == ["5–15 s, to 24 semitones higher", "stays the same", "2–14 s, to 100% left"]
+    == ["5–15 s, to 24 semitones higher", "stays the same", "4–14 s, to 100% left"]
   expect tab.attribute(css(".lane:first-of-type polygon"), "points") == "25,10 75,0 100,0 100,10"
 }
 
@@ -37,6 +37,8 @@ test "a preview follows the plan, and can be rewound" {
   tab.type("Tempo", "120")
   tab.click("Challenge a friend")
   tab.type("Length of the reveal", "20")
+  tab.type("Tone starts", "20")
+  tab.type("Position starts", "10")
   tab.click("Play")
   listen_for(9s)
 
@@ -80,6 +82,55 @@ test "a first visit's reveal lets a song play through before anything moves" {
   expect tab.is_visible("One lap of the tune takes 5.6 seconds.")
   arrange_song(tab, "When the Saints Go Marching In")
   expect tab.is_visible("One lap of the tune takes 7.9 seconds.")
+}
+
+test "a slider may start just as the lap ends, and a warning refuses nothing" {
+  tab = open_tab("/")
+  for control in ["Write a tune", "Start afresh"] { tab.click(control) }
+  for key in "C4 G4 ".repeat(9).words() { tab.click(key) }
+  tab.type("Its name, for your friend to guess", "Mine")
+  tab.type("Tempo", "120")
+  tab.click("Challenge a friend")
+  expect tab.is_visible("One lap of the tune takes 9.0 seconds.") and not tab.is_visible(warning)
+
+  for control in ["Write a tune", "E4", "Challenge a friend"] { tab.click(control) }
+  expect tab.is_visible("One lap of the tune takes 9.5 seconds.") and tab.is_visible(warning)
+  tab.click("Copy the link")
+  tab.click("Position")
+  expect not tab.is_visible(warning)
+
+  // The last decoy starts at 9.25 seconds, and the position takes 22.5 from 9.
+  friend = open_tab("/#{(tab.copied() else "").cut('#').1 else ""}", browser: "phone")
+  before = sounds_heard().size
+  friend.click("Start")
+  listen_for(10s)
+  expect [35, 37].map(step => sounds_heard()[before + step].pan) == [0, 1]
+  expect not friend.screen().contains(" lap ")
+}
+
+// This is the reveal that earlier versions began with, as they saved it.
+const saved_plan = `{"seconds":45,"pitch":{"from":40,"to":100,"is_used":true},`
+  + `"tone":{"from":20,"to":80,"is_used":true},"position":{"from":10,"to":70,"is_used":true}}`
+
+test "a reveal that was saved stays as it was, and gets the warning" {
+  tab = open_tab("/")
+  (area, key) = each((TabStorageArea.unsent, "hidden-tune-work"), (:local, "hidden-tune"))
+  plan_part = each(`,"plan":` + saved_plan, "")
+  tab.store(area, key, `{"sheet":` + json.encode(sheet_of(Song.joy)) + plan_part + "}")
+  tab.reload()
+  for control in ["New decoys", "Challenge a friend"] { tab.click(control) }
+  expect tab.texts(css(".reading"))
+    == ["18–45 s, to 24 semitones higher", "9–36 s, to 100% pluck", "5–32 s, to 100% right"]
+  expect tab.is_visible("One lap of the tune takes 5.3 seconds.") and tab.is_visible(warning)
+}
+
+test "the sliders stay where they are when the warning comes" {
+  set_time_limit(120s)
+  tab = open_tab("/")
+  tab.click("Challenge a friend")
+  lanes = tab.bounding_boxes(css(".lane"))
+  tab.type("Position starts", "0")
+  expect tab.is_visible(warning) and tab.bounding_boxes(css(".lane")) == lanes
 }
 
 // Plays the puzzle that's been arranged as a friend would, for a little over `time`, and expects

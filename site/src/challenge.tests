@@ -12,6 +12,8 @@ fn arranged() -> BrowserTab {
   }
 
   tab.type("Length of the reveal", "20")
+  tab.type("Tone starts", "20")
+  tab.type("Position starts", "10")
   tab
 }
 
@@ -249,8 +251,8 @@ fn seen_by_friend(song: Str, time: Duration) -> List<Text?> {
 
 test "two songs of fourteen notes look the same to a friend until the decoys start to move" {
   (first, second) = ("Frère Jacques", "Twinkle, Twinkle, Little Star")
-  expect seen_by_friend(first, 4s) == seen_by_friend(second, 4s)
-  expect seen_by_friend(first, 8s) != seen_by_friend(second, 8s)
+  expect seen_by_friend(first, 8s) == seen_by_friend(second, 8s)
+  expect seen_by_friend(first, 12s) != seen_by_friend(second, 12s)
 }
 
 test "afterward the tune can be heard hidden, or alone" {

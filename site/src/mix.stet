@@ -50,6 +50,14 @@ pub fn start_of(tune: Tune, step: Size) -> Int {
   ticks_to_ms(tune, 2 * half_beats + step % 2 * tune.notes[at].length)
 }
 
+// When the first lap ends and the second starts, in milliseconds.
+pub fn lap_time(tune: Tune) -> Int {
+  claim result == tune.notes.sum(note => note.length) * 30_000 / tune.tempo
+
+  proof laps_add_up(tune, 2 * tune.notes.size)
+  start_of(tune, 2 * tune.notes.size)
+}
+
 pub fn sound_at(weave: Weave, step: Size, apart: Separation, destination: Destination) -> Sound {
   spec place = step / 2 % weave.tune.notes.size
   spec entered = weave.tune.notes[place]
@@ -107,6 +115,14 @@ pub fn sound_at(weave: Weave, step: Size, apart: Separation, destination: Destin
 pub proof fn steps_are_in_order(tune: Tune, step: Size) {
   require step < most_steps
   claim start_of(tune, step) < start_of(tune, step + 1)
+}
+
+pub proof fn earlier_steps_start_sooner(tune: Tune, earlier: Size, later: Size) {
+  require earlier < later <= most_steps
+  claim start_of(tune, earlier) < start_of(tune, later)
+
+  steps_are_in_order(tune, later - 1)
+  if earlier < later - 1 { earlier_steps_start_sooner(tune, earlier, later - 1) }
 }
 
 // On every lap, the time from a note to the next is the length that was entered, to the

@@ -1,6 +1,8 @@
 // The gradual reveal that a player arranges: how long it takes, and when each cue moves.
 import json { Json }
+import ./mix { earlier_steps_start_sooner, lap_time, start_of }
 import ./separation { Cue, Percent, Separation, concealed }
+import ./tune { Tune }
 
 pub const fewest_seconds = 15
 pub const most_seconds = 120
@@ -20,6 +22,13 @@ pub data Plan {
 
 Ramp is Json
 Plan is Json
+
+// A first visit's reveal, which waits for a lap of any of the songs. Plan's own defaults can't
+// change, since saved work that leaves out a part of its reveal is read with them.
+pub const first_plan = Plan {
+  tone: Ramp { from: 30, to: 80 },
+  position: Ramp { from: 20, to: 70 },
+}
 
 pub fn Plan.ramp(self, cue: Cue) -> Ramp {
   match cue {
@@ -89,6 +98,29 @@ pub proof fn never_hides_again(plan: Plan, cue: Cue, earlier: Int, later: Int) {
   claim plan.separation_at(earlier).by(cue) <= plan.separation_at(later).by(cue)
 }
 
+// Whether a cue that's in use starts before the tune's first lap has ended.
+pub fn Plan.starts_early(self, tune: Tune) -> Bool {
+  claim result == any cue: Cue {
+    @ramp(cue).is_used and @seconds * 1000 * @ramp(cue).from < 100 * lap_time(tune)
+  }
+
+  Cue.all.any(cue => @ramp(cue).is_used and @time_at(@ramp(cue).from) < lap_time(tune))
+}
+
+// Unless the player is warned, every note and decoy of the first lap is at full concealment.
+pub proof fn first_lap_is_hidden(plan: Plan, tune: Tune, step: Size) {
+  require not plan.starts_early(tune) and step < 2 * tune.notes.size
+  claim plan.separation_at(start_of(tune, step)) == concealed
+
+  earlier_steps_start_sooner(tune, step, 2 * tune.notes.size)
+}
+
+// Writes milliseconds as seconds, to the nearest tenth.
+pub fn seconds_text(time: Int) -> Text {
+  tenths = (time + 50) / 100
+  "{tenths / 10}.{tenths % 10}"
+}
+
 // Writes milliseconds as a stopwatch would, such as "1:05.3".
 pub fn clock_text(time: Int) -> Text {
   "{time / 60_000}:{(time / 1000 % 60).zero_pad(2)}.{time / 100 % 10}"
@@ -97,4 +129,5 @@ pub fn clock_text(time: Int) -> Text {
 expect Plan { seconds: 100 }.separation_at(50_000)
   == Separation { pitch: 16, tone: 50, position: 66 }
 
+expect [549, 550, 9_950, 72_000].map(seconds_text) == ["0.5", "0.6", "10.0", "72.0"]
 expect [0, 9_999, 65_300].map(clock_text) == ["0:00.0", "0:09.9", "1:05.3"]

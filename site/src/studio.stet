@@ -2,7 +2,7 @@
 import json { Json }
 import storage
 import extra/undo
-import ./plan { Plan }
+import ./plan { Plan, first_plan }
 import ./separation { Destination }
 import ./sheet { Sheet, sheet_of }
 import ./shelf { is_only_copy, newest_first, next_key }
@@ -29,7 +29,7 @@ var last_field: Field? = none
 var last_saved: Sheet? = none
 
 // Earlier versions of the page saved here. It stands in until something is changed.
-live earlier_work = storage.slot("hidden-tune", Work { sheet: sheet_of(Song.jacques) })
+live earlier_work = storage.slot("hidden-tune", Work { sheet: sheet_of(Song.jacques), plan: first_plan })
 
 // This area outlasts a browser that's killed, where the usual one can lose a minute of saves.
 live work = storage.slot(
