@@ -121,7 +121,6 @@ pub proof fn earlier_steps_start_sooner(tune: Tune, earlier: Size, later: Size) 
   require earlier < later <= most_steps
   claim start_of(tune, earlier) < start_of(tune, later)
 
-  steps_are_in_order(tune, later - 1)
   if earlier < later - 1 { earlier_steps_start_sooner(tune, earlier, later - 1) }
 }
 
