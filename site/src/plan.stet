@@ -25,10 +25,7 @@ Plan is Json
 
 // A first visit's reveal, which waits for a lap of any of the songs. Plan's own defaults can't
 // change, since saved work that leaves out a part of its reveal is read with them.
-pub const first_plan = Plan {
-  tone: Ramp { from: 30, to: 80 },
-  position: Ramp { from: 20, to: 70 },
-}
+pub const first_plan = Plan { tone: Ramp { from: 30, to: 80 }, position: Ramp { from: 20, to: 70 } }
 
 pub fn Plan.ramp(self, cue: Cue) -> Ramp {
   match cue {

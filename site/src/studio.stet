@@ -29,7 +29,8 @@ var last_field: Field? = none
 var last_saved: Sheet? = none
 
 // Earlier versions of the page saved here. It stands in until something is changed.
-live earlier_work = storage.slot("hidden-tune", Work { sheet: sheet_of(Song.jacques), plan: first_plan })
+live earlier_work =
+  storage.slot("hidden-tune", Work { sheet: sheet_of(Song.jacques), plan: first_plan })
 
 // This area outlasts a browser that's killed, where the usual one can lose a minute of saves.
 live work = storage.slot(
