@@ -153,6 +153,11 @@ class PageTest(unittest.TestCase):
             self.evaluate(f"{control}.click()")
             self.settle()
 
+    def borrow(self, song):
+        """Presses a song, and waits for it, since the page first reads and saves the shelf."""
+        self.click(song)
+        self.wait_for(f"document.querySelector('.details input').value == {json.dumps(song)}")
+
     def slide(self, cue, percent):
         self.evaluate(f"""{{
             const slider = document.getElementById("slider-{cue}")

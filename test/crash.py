@@ -24,8 +24,9 @@ FINISH_WRITES = """(async () => {
 class CrashTest(PageTest):
     def test_work_outlasts_a_browser_that_is_killed_two_seconds_later(self):
         self.open()
-        self.click("New decoys", "bell", "Write a tune", "Ode to Joy", "C4", "Longer")
-        self.click("Challenge a friend", "Tone")
+        self.click("New decoys", "bell", "Write a tune")
+        self.borrow("Ode to Joy")
+        self.click("C4", "Longer", "Challenge a friend", "Tone")
         link = self.evaluate(LINK)
         self.assertTrue(link)
         time.sleep(2)
@@ -38,8 +39,8 @@ class CrashTest(PageTest):
 
     def test_a_tune_is_on_the_shelf_if_the_browser_is_killed_as_soon_as_it_is_replaced(self):
         self.open()
-        self.click("Write a tune", "C4", "Ode to Joy")
-        self.wait_for("document.querySelector('.details input').value == 'Ode to Joy'")
+        self.click("Write a tune", "C4")
+        self.borrow("Ode to Joy")
 
         self.kill_and_restart()
         self.open()

@@ -27,7 +27,9 @@ class RingTest(PageTest):
 
     def visit(self, screen, song="Frère Jacques"):
         self.open()
-        self.click("Write a tune", song, "Listen", *SCREENS[screen])
+        self.click("Write a tune")
+        self.borrow(song)
+        self.click("Listen", *SCREENS[screen])
 
     def screenshot(self):
         self.evaluate("document.getAnimations().forEach(animation => animation.finish())")

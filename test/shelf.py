@@ -26,7 +26,8 @@ class ShelfTest(PageTest):
 
     def test_every_one_of_many_tunes_is_there_in_order_after_a_reload(self):
         self.open()
-        self.click("Write a tune", "Ode to Joy")
+        self.click("Write a tune")
+        self.borrow("Ode to Joy")
         self.evaluate("""(async () => {
             for (let count = 0; count < 300; count++) {
                 rename(`Tune ${count}`)
@@ -41,7 +42,8 @@ class ShelfTest(PageTest):
 
     def test_two_tabs_that_replace_a_tune_at_the_same_instant_keep_it(self):
         self.open()
-        self.click("Write a tune", "Ode to Joy")
+        self.click("Write a tune")
+        self.borrow("Ode to Joy")
         self.send("Runtime.evaluate", expression="other = open('.'); 0", userGesture=True)
         self.wait_for("buttonIn(other, 'Write a tune')")
         self.evaluate("""(async () => {
@@ -71,8 +73,8 @@ class NoStorageTest(PageTest):
 
     def test_a_browser_that_saves_nothing_has_a_shelf_until_the_page_is_left(self):
         self.open()
-        self.click("Write a tune", "C4", "Ode to Joy")
-        self.wait_for("document.querySelector('.details input').value == 'Ode to Joy'")
+        self.click("Write a tune", "C4")
+        self.borrow("Ode to Joy")
         self.click("C4", "Start afresh")
         self.wait_for("!document.querySelector('.note')")
         self.assertEqual(self.evaluate(SHELF), ["Ode to Joy 16 notes", "Frère Jacques 15 notes"])
