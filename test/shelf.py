@@ -15,6 +15,7 @@ HELPERS = """
         nameIn(window).value = name
         nameIn(window).dispatchEvent(new Event("input", { bubbles: true }))
     }
+    const mayBeLeft = tab => tab.dispatchEvent(new Event("beforeunload", { cancelable: true }))
     const until = async condition => {
         while (!condition()) await new Promise(done => setTimeout(done))
     }
@@ -52,6 +53,9 @@ class ShelfTest(PageTest):
             await until(() => nameIn(other)?.value == "Mine")
             for (const tab of [window, other]) buttonIn(tab, "Ode to Joy").click()
             await until(() => [window, other].every(tab => nameIn(tab).value == "Ode to Joy"))
+
+            // A tab can show the other's song while it's still saving its own copy.
+            await until(() => [window, other].every(mayBeLeft))
             other.close()
         })()""")
         self.open()
