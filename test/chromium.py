@@ -17,6 +17,20 @@ import unittest
 SECONDS_FOR_A_TEST = 240
 SECONDS_TO_APPEAR = 60
 
+# Keeps the page from hearing that a database has opened, until `releaseDatabases` is called.
+HOLD_DATABASES = """{
+    const released = new Promise(done => (window.releaseDatabases = done))
+    const open = IDBFactory.prototype.open
+    IDBFactory.prototype.open = function (...names) {
+        const request = open.apply(this, names)
+        request.addEventListener("success", event => {
+            event.stopImmediatePropagation()
+            released.then(() => request.dispatchEvent(new Event("success")))
+        }, { once: true })
+        return request
+    }
+}"""
+
 
 def find_chromium():
     names = [os.environ.get("CHROME_PATH"), "chromium", "chromium-browser", "google-chrome"]
@@ -145,6 +159,15 @@ class PageTest(unittest.TestCase):
         self.send("Page.navigate", url=f"http://127.0.0.1:{self._server.server_port}/")
         self.wait_for("document.querySelector('.ring')")
 
+    def open_with_slow_disk(self):
+        """Opens the page, which can't read its shelf or recover any work until `release_disk`."""
+        added = self.send("Page.addScriptToEvaluateOnNewDocument", source=HOLD_DATABASES)
+        self.open()
+        self.send("Page.removeScriptToEvaluateOnNewDocument", **added)
+
+    def release_disk(self):
+        self.evaluate("releaseDatabases()")
+
     def click(self, *labels):
         for label in labels:
             control = f"""[...document.querySelectorAll("button, a, label")]
@@ -156,6 +179,9 @@ class PageTest(unittest.TestCase):
     def borrow(self, song):
         """Presses a song, and waits for it, since the page first reads and saves the shelf."""
         self.click(song)
+        self.wait_for_song(song)
+
+    def wait_for_song(self, song):
         self.wait_for(f"document.querySelector('.details input').value == {json.dumps(song)}")
 
     def slide(self, cue, percent):

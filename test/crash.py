@@ -47,5 +47,19 @@ class CrashTest(PageTest):
         self.click("Write a tune", "Frère Jacques 15 notes")
         self.wait_for("document.querySelector('[aria-label=\"Note 15: C4, length 1\"]')")
 
+    def test_a_song_that_is_pressed_before_the_work_is_recovered_opens_and_shelves_it(self):
+        self.open()
+        self.click("Write a tune", "C4")
+        time.sleep(2)
+        self.evaluate(FINISH_WRITES)
+
+        self.kill_and_restart()
+        self.open_with_slow_disk()
+        self.click("Write a tune", "Ode to Joy")
+        self.release_disk()
+        self.wait_for_song("Ode to Joy")
+        self.click("Frère Jacques 15 notes")
+        self.wait_for("document.querySelector('[aria-label=\"Note 15: C4, length 1\"]')")
+
 
 unittest.main()

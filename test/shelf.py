@@ -1,5 +1,5 @@
 #!/usr/bin/env -S python3 -B
-"""Tries the shelf with many tunes, with two tabs at the same instant, and with no storage."""
+"""Tries the shelf with many tunes, two tabs at the same instant, a slow disk and no storage."""
 
 import unittest
 
@@ -64,6 +64,13 @@ class ShelfTest(PageTest):
 
         # Neither tab can know of the other's copy, so each may shelve one.
         self.assertIn(self.evaluate(SHELF), [["Mine 15 notes"], ["Mine 15 notes"] * 2])
+
+    def test_a_note_that_is_added_while_a_song_waits_for_the_shelf_is_shelved_with_its_tune(self):
+        self.open_with_slow_disk()
+        self.click("Write a tune", "Ode to Joy", "C4")
+        self.release_disk()
+        self.wait_for_song("Ode to Joy")
+        self.assertEqual(self.evaluate(SHELF), ["Frère Jacques 15 notes"])
 
 
 class NoStorageTest(PageTest):

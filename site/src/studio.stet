@@ -61,6 +61,7 @@ pub fn revise(revised: Sheet, field: Field? = none) {
 // Replaces the tune that's being written, once that's safe on the shelf. Returns false, and leaves
 // the tune as it is, if it couldn't be put there.
 pub fn open(opened: Sheet) -> Bool {
+  // Even a song waits, since work that a crash took may be about to come back in its place.
   await until not @shelf.is_loading
 
   // The tune may change while it's being shelved, here or in another tab.
