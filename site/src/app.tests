@@ -8,8 +8,8 @@ test "every screen fits a small phone" {
   tab = open_tab("/")
   tab.resize(340, 700)
   for control in [
-    "Listen", "Write a tune", "Challenge a friend", "Let them play here", "Start", "I know it!",
-    "Show me the answer",
+    "Listen", "Write a tune", "Your set", "Challenge a friend", "Let them play here", "Start",
+    "I know it!", "Show me the answer",
   ] {
     tab.click(control)
     expect not tab.overflows_horizontally(css("html"))

@@ -11,6 +11,9 @@ import ./studio
 import ./timeline { Timeline }
 import ./weave { Weave }
 
+pub const early_warning =
+  "A slider starts before the first lap ends, so your friend won’t hear the whole tune hidden."
+
 pub view Arrange(weave: Weave, on.name) {
   live puzzle = Puzzle {
     title: answer_of(studio.sheet.title),
@@ -64,9 +67,7 @@ pub view Arrange(weave: Weave, on.name) {
           "One lap of the tune takes {seconds_text(lap_time(weave.tune))} seconds."
         </p>
         <p class="warning" role="status">
-          if studio.plan.starts_early(weave.tune) {
-            "A slider starts before the first lap ends, so your friend won’t hear the whole tune hidden."
-          }
+          if studio.plan.starts_early(weave.tune) { {early_warning} }
         </p>
       </div>
       <Share puzzle={@puzzle} on.name={on.name()}/>

@@ -1,4 +1,4 @@
-import test_tabs { wait }
+import test_tabs { BrowserTab, wait }
 import ./mix { Sound }
 import ./speaker { Speaker }
 
@@ -31,3 +31,29 @@ pub fn every_other<T: Copy>(items: [T], count: Size, from: Size = 0) -> List<T> 
 }
 
 pub const jacques_pitches: List<Int> = [65, 67, 69, 65, 65, 67, 69, 65, 69, 70, 72, 69, 70, 72]
+
+pub fn click_all(tab: BrowserTab, controls: [Str]) {
+  for control in controls { tab.click(control) }
+}
+
+// Copies the link that the screen offers, and returns its part after the "#".
+pub fn copied_code(tab: BrowserTab, button: Str = "Copy the link") -> Text {
+  tab.click(button)
+  (tab.copied() else "").cut('#').1 else panic("a link was copied")
+}
+
+// On a first visit, adds three songs to the set. Returns the code of each one's own link.
+pub fn add_three_songs(tab: BrowserTab) -> List<Text> {
+  click_all(tab, ["Challenge a friend", "Add to the set"])
+  jacques = copied_code(tab)
+
+  click_all(tab, ["Write a tune", "Ode to Joy", "Listen", "New decoys", "bell", "Challenge a friend"])
+  tab.type("Length of the reveal", "20")
+  tab.click("Add to the set")
+  joy = copied_code(tab)
+
+  click_all(tab, ["Write a tune", "Jingle Bells", "Listen", "reed", "Challenge a friend"])
+  tab.type("Length of the reveal", "60")
+  tab.click("Add to the set")
+  [jacques, joy, copied_code(tab)]
+}

@@ -1,5 +1,6 @@
 // All that a friend needs to play, and how it's packed into a link.
 import codec
+import json { Json }
 import ./plan { Plan, Ramp, Seconds }
 import ./separation { Cue, Destination, Direction, Instrument, Percent, Side }
 import ./sheet { Title }
@@ -8,6 +9,7 @@ import ./tune { Note, Pitch, Tempo, Tune, lowest_key }
 // The decoys are woven again from the seed, so a link that's been tampered with can't break their
 // rules.
 pub data Puzzle { title: Answer, tune: Tune, seed: u16, destination: Destination, plan: Plan }
+Puzzle is Json
 
 // The version's byte ends a link. If a title had it, a link cut short there would seem to be whole.
 pub type Answer = Title where not it.has(version)

@@ -3,11 +3,13 @@ import json { Json }
 import storage
 import extra/undo
 import ./plan { Plan, first_plan }
+import ./puzzle { Puzzle }
 import ./separation { Destination }
 import ./sheet { Sheet, sheet_of }
 import ./shelf { is_only_copy, newest_first, next_key }
 import ./songbook { Song }
 import ./tune { Tune }
+import ./tune_set { Addition, TuneSet }
 import ./weave { Weave }
 
 data Work {
@@ -43,6 +45,9 @@ live work = storage.slot(
 // Each tune is a record of its own, so there's room for any number, and two tabs can add at once.
 live shelf = storage.records<Sheet>("hidden-tune-shelf")
 
+live tune_set = storage.slot("hidden-tune-set", TuneSet(), area: :unsent)
+
+pub live set_puzzles = @tune_set.value.puzzles
 pub live shelved = newest_first(@shelf.all)
 pub live sheet = @work.value.sheet
 pub live seed = @work.value.seed
@@ -90,6 +95,13 @@ fn shelve(written: Sheet) -> Bool {
 }
 
 pub fn remove_shelved(id: Str) { @shelf.remove(id) }
+
+pub fn add_to_set(puzzle: Puzzle, may_replace: Bool) -> Addition {
+  // As in `open`, a set that a crash took may be about to come back.
+  await until not @shelf.is_loading
+
+  @tune_set.change(it => it.add(puzzle, may_replace))
+}
 
 pub fn undo_revision() {
   var revised = copy @sheet

@@ -21,6 +21,7 @@ pub data Note { pitch: Pitch, length: Length }
 Note is Json
 
 pub data Tune { notes: List<Note>, tempo: Tempo } where fewest_notes <= notes.size <= most_notes
+Tune is Json
 
 // Returns none if there are too few notes or too many.
 pub fn Tune.from_notes(notes: [Note], tempo: Tempo) -> Tune? {

@@ -8,11 +8,13 @@ import ./piano { pitch_of_key }
 import ./studio
 import ./tune { fewest_notes }
 import ./write { Write }
+import ./your_set { YourSet }
 
 table Tab | label: Str {
   listen  | "Listen"
   write   | "Write a tune"
   arrange | "Challenge a friend"
+  set     | "Your set"
 }
 
 pub view Workshop() {
@@ -41,6 +43,7 @@ pub view Workshop() {
     <tabs.Panel id="workshop">
       match (@open_tab, studio.weave) {
         (:write, _) => <Write on.done={@open_tab = :listen}/>
+        (:set, _) => <YourSet/>
         (_, none) => <TooShort on.write={@open_tab = :write}/>
         (:arrange, some(weave)) => <Arrange weave={weave} on.name={@open_tab = :write}/>
         (:listen, some(weave)) => <Listen

@@ -1,0 +1,92 @@
+import test_tabs { BrowserTab, css, open_tab }
+import ./helpers { FakeSpeaker, add_three_songs, click_all }
+import ./speaker { Speaker }
+
+with test_tabs, Speaker = FakeSpeaker {}
+
+const name_field = "Its name, for your friend to guess"
+
+fn with_three_songs() -> BrowserTab {
+  tab = open_tab("/")
+  _ = add_three_songs(tab)
+  tab
+}
+
+fn names_in(tab: BrowserTab) -> List<Text> {
+  tab.click("Your set")
+  tab.texts(css(".entry h3"))
+}
+
+fn sizes_in(tab: BrowserTab) -> List<Text> {
+  tab.click("Your set")
+  tab.texts(css(".entry .muted"))
+}
+
+fn add_as(tab: BrowserTab, name: Str) {
+  tab.click("Write a tune")
+  tab.type(name_field, name)
+  click_all(tab, ["Challenge a friend", "Add to the set"])
+}
+
+test "the set lists its tunes as they were added, after a reload and in another tab" {
+  other = open_tab("/")
+  expect names_in(other).is_empty() and other.screen().contains("Your set is empty.")
+  tab = with_three_songs()
+  expect tab.is_visible("Added to your set.")
+  for name in ["Jacques", "Joy", "Jingle"] { expect not tab.screen().contains(name) }
+
+  tab.reload()
+  for either in [tab, other] {
+    expect names_in(either) == ["Frère Jacques", "Ode to Joy", "Jingle Bells"]
+    expect sizes_in(either) == [
+      "14 notes, revealed in 45 seconds",
+      "15 notes, revealed in 20 seconds",
+      "11 notes, revealed in 60 seconds",
+    ]
+    expect either.texts(css(".warning")) == [early_warning]
+    expect either.count(css("li:nth-child(2) .warning")) == 1
+  }
+}
+
+test "a tune can't be added until it's named, and the set shows while the editor is empty" {
+  tab = with_three_songs()
+  click_all(tab, ["Write a tune", "Start afresh"])
+  expect names_in(tab).size == 3
+  click_all(tab, ["Write a tune", "C4", "D4", "E4", "F4", "Challenge a friend"])
+  expect not tab.is_visible("Add to the set")
+  add_as(tab, "Mine")
+  expect names_in(tab) == ["Frère Jacques", "Ode to Joy", "Jingle Bells", "Mine"]
+}
+
+test "a tune of the same name is replaced in its place, and only if the player agrees" {
+  tab = with_three_songs()
+  click_all(tab, ["Write a tune", "Ode to Joy", "Challenge a friend"])
+  tab.type("Length of the reveal", "30")
+  expect sizes_in(tab)[1] == "15 notes, revealed in 20 seconds"
+
+  click_all(tab, ["Challenge a friend", "Add to the set"])
+  expect tab.is_visible("Replace the tune of this name in your set?")
+  expect not tab.screen().contains("Joy")
+  tab.click("Keep the old one")
+  expect sizes_in(tab)[1] == "15 notes, revealed in 20 seconds"
+
+  click_all(tab, ["Challenge a friend", "Add to the set", "Replace it"])
+  expect names_in(tab) == ["Frère Jacques", "Ode to Joy", "Jingle Bells"]
+  expect sizes_in(tab)[1] == "15 notes, revealed in 30 seconds" and tab.count(css(".warning")) == 0
+
+  add_as(tab, "Ode to joy")
+  expect names_in(tab) == ["Frère Jacques", "Ode to Joy", "Jingle Bells", "Ode to joy"]
+}
+
+test "an eleventh name is refused, but one of the ten can be replaced" {
+  tab = open_tab("/")
+  names = List.filled_by(10, at => "Tune {at}")
+  for name in names { add_as(tab, name) }
+  add_as(tab, "One too many")
+  expect tab.is_visible("A set can have 10 tunes at most.") and names_in(tab) == names
+
+  click_all(tab, ["Write a tune", "C4"])
+  add_as(tab, "Tune 3")
+  tab.click("Replace it")
+  expect names_in(tab) == names and sizes_in(tab)[3] == "15 notes, revealed in 45 seconds"
+}
