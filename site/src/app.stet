@@ -8,6 +8,7 @@ import ./player
 import ./speaker { Speaker, WebAudio }
 import ./studio
 import ./workshop { Workshop }
+import ./your_set
 import ./your_tunes
 
 with Speaker = WebAudio {}
@@ -15,8 +16,9 @@ with Speaker = WebAudio {}
 // All that's heard is a step of a weave, or a note that the player has just played or picked.
 claim never uses Speaker.play except [player.play_step, editor.audition]
 
-// Only the button that asks first removes a tune from the shelf.
+// Only the button that asks first removes a tune from the shelf, or from the set.
 claim never uses studio.remove_shelved except [your_tunes.ask_to_remove]
+claim never uses studio.remove_from_set except [your_set.ask_to_remove]
 
 const config = site.Config { base: "./" }
 

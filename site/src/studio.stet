@@ -103,6 +103,10 @@ pub fn add_to_set(puzzle: Puzzle, may_replace: Bool) -> Addition {
   @tune_set.change(it => it.add(puzzle, may_replace))
 }
 
+pub fn move_in_set(title: Str, to: Size) { @tune_set.change(it => it.move(title, to)) }
+
+pub fn remove_from_set(title: Str) { @tune_set.change(it => it.remove(title)) }
+
 pub fn undo_revision() {
   var revised = copy @sheet
   if @history.undo(edit revised) { save(revised, none) }

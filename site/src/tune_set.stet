@@ -49,4 +49,27 @@ pub fn TuneSet.add(edit self, puzzle: Puzzle, may_replace: Bool) -> Addition {
   :added
 }
 
+// Puts a tune at another place, or last if the set has since become shorter than that.
+pub fn TuneSet.move(edit self, title: Str, to: Size) {
+  spec before = old @puzzles
+  claim @puzzles.size == before.size
+  claim if not before.any(puzzle => puzzle.title == title) { @puzzles == before }
+  claim every from, puzzle in before {
+    if puzzle.title == title and to < before.size {
+      @puzzles[to] == puzzle and @puzzles.without(to) == before.without(from)
+    }
+  }
+
+  puzzle = @puzzles.remove(@find(title) else return)
+  @puzzles.insert(min(to, @puzzles.size), puzzle)
+}
+
+pub fn TuneSet.remove(edit self, title: Str) {
+  spec before = old @puzzles
+  claim if not before.any(puzzle => puzzle.title == title) { @puzzles == before }
+  claim every at, puzzle in before { if puzzle.title == title { @puzzles == before.without(at) } }
+
+  _ = @puzzles.remove(@find(title) else return)
+}
+
 fn TuneSet.find(self, title: Str) -> Size? { @puzzles.find_where(puzzle => puzzle.title == title) }

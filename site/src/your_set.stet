@@ -1,4 +1,7 @@
 // The screen that lists the player's set.
+import icons { Icon }
+import extra/sortable { Sortable }
+import widgets/dialog
 import ./arrange { early_warning }
 import ./puzzle { Puzzle }
 import ./studio
@@ -12,14 +15,23 @@ pub view YourSet() {
     if studio.set_puzzles.is_empty() {
       <p class="empty">"Your set is empty. Press “Add to the set” in “Challenge a friend”."</p>
     } else {
-      <ul>
-        for puzzle in studio.set_puzzles key puzzle.title { <li><Entry puzzle={puzzle}/></li> }
-      </ul>
+      <Sortable
+        items={studio.set_puzzles}
+        id={puzzle => Text(puzzle.title)}
+        name={puzzle => puzzle.title}
+        label="Your set"
+        tabindex="-1"
+        on.move={studio.move_in_set(value.id, value.to.index)}
+      >
+        view row(puzzle) { <Entry puzzle={puzzle}/> }
+      </Sortable>
     }
   </section>
 }
 
 view Entry(puzzle: Puzzle) {
+  at = studio.set_puzzles.find(puzzle) else return
+
   <div class="entry">
     <div class="summary">
       <h3>{puzzle.title}</h3>
@@ -28,5 +40,43 @@ view Entry(puzzle: Puzzle) {
       </p>
       if puzzle.plan.starts_early(puzzle.tune) { <p class="warning">{early_warning}</p> }
     </div>
+    <div class="actions">
+      <button
+        class="ghost small icon"
+        aria-label="Move {puzzle.title} up"
+        disabled={at == 0}
+        on.click={studio.move_in_set(puzzle.title, at - 1)}
+      >
+        <Icon name={icons.arrow_up}/>
+      </button>
+      <button
+        class="ghost small icon"
+        aria-label="Move {puzzle.title} down"
+        disabled={at == studio.set_puzzles.size - 1}
+        on.click={studio.move_in_set(puzzle.title, at + 1)}
+      >
+        <Icon name={icons.arrow_down}/>
+      </button>
+      <button
+        class="ghost small"
+        aria-label="Remove {puzzle.title}"
+        on.click={ask_to_remove(puzzle.title)}
+      >
+        "Remove"
+      </button>
+    </div>
   </div>
+}
+
+action ask_to_remove(title: Text) {
+  skip if running
+
+  is_agreed = await dialog.confirm(
+    "Remove “{title}” from your set?",
+    detail: "Links that you’ve already sent will still have it.",
+    accept: "Remove",
+    decline: "Keep it",
+    is_destructive: true,
+  )
+  if is_agreed { studio.remove_from_set(title) }
 }

@@ -90,3 +90,44 @@ test "an eleventh name is refused, but one of the ten can be replaced" {
   tab.click("Replace it")
   expect names_in(tab) == names and sizes_in(tab)[3] == "15 notes, revealed in 45 seconds"
 }
+
+fn agree() -> Text { css("dialog button", text: "Remove") }
+
+test "a tune moves up or down, but not off either end" {
+  tab = with_three_songs()
+  click_all(tab, ["Your set", "Move Jingle Bells up"])
+  expect names_in(tab) == ["Frère Jacques", "Jingle Bells", "Ode to Joy"]
+  tab.click("Move Frère Jacques down")
+  tab.reload()
+  expect names_in(tab) == ["Jingle Bells", "Frère Jacques", "Ode to Joy"]
+  expect tab.is_disabled("Move Jingle Bells up") and tab.is_disabled("Move Ode to Joy down")
+}
+
+test "a tune can be moved by its handle too" {
+  set_time_limit(120s)
+  tab = with_three_songs()
+  tab.click("Your set")
+  tab.focus(css(".set li:first-child > button"))
+  for key in ["space", "down", "down", "space"] { tab.press(key) }
+  expect names_in(tab) == ["Ode to Joy", "Jingle Bells", "Frère Jacques"]
+}
+
+test "Remove asks, and takes the tune that it asked about though another tab has moved it" {
+  (first, second) = (with_three_songs(), open_tab("/"))
+  click_all(first, ["Your set", "Remove Ode to Joy", "Keep it"])
+  expect names_in(first).size == 3
+
+  first.click("Remove Ode to Joy")
+  expect first.is_visible("Remove “Ode to Joy” from your set?")
+  click_all(second, ["Your set", "Move Ode to Joy up"])
+  first.click(agree())
+  for tab in [first, second] { expect names_in(tab) == ["Frère Jacques", "Jingle Bells"] }
+}
+
+test "a tune that another tab removes while the page asks to replace it is added at the end" {
+  (first, second) = (with_three_songs(), open_tab("/"))
+  add_as(first, "Frère Jacques")
+  click_all(second, ["Your set", "Remove Frère Jacques", agree()])
+  first.click("Replace it")
+  expect names_in(second) == ["Ode to Joy", "Jingle Bells", "Frère Jacques"]
+}
