@@ -2,6 +2,7 @@
 import widgets/shortcuts
 import widgets/toasts
 import ./mix { Sound }
+import ./puzzle { Puzzle }
 import ./sheet { Nudge, Sheet, nudged }
 import ./speaker { Speaker }
 import ./studio
@@ -24,11 +25,13 @@ pub fn audition(pitch: Pitch) {
   }
 }
 
-pub action start_from(sheet: Sheet) {
+// A tune from the set brings its puzzle's decoys and reveal with it.
+pub action start_from(sheet: Sheet, hidden_as: Puzzle? = none) {
   queue if running
 
   if await studio.open(sheet) {
     @placed_cursor = none
+    if hidden_as is some(puzzle) { studio.hide_as_in(puzzle) }
   } else {
     toasts.show("This browser couldn’t save your tune, so it hasn’t been replaced.", kind: :error)
   }

@@ -3,7 +3,8 @@ import codec
 import json { Json }
 import ./plan { Plan, Ramp, Seconds }
 import ./separation { Cue, Destination, Direction, Instrument, Percent, Side }
-import ./sheet { Title }
+import ./sheet { Sheet, Title }
+import ./songbook { Song }
 import ./tune { Note, Pitch, Tempo, Tune, lowest_key }
 
 // The decoys are woven again from the seed, so a link that's been tampered with can't break their
@@ -18,6 +19,12 @@ pub fn answer_of(title: Title) -> Answer {
   claim if not title.has(version) { result == title }
 
   if title.has(version) { title.replace("\u{1}", "") } else { title }
+}
+
+// A puzzle doesn't say who named it, so its name counts as typed unless it's on that song's notes.
+pub fn Puzzle.sheet(self) -> Sheet {
+  is_borrowed = Song.all.any(song => song.title == @title and song.tune().notes == @tune.notes)
+  Sheet { title: @title, is_title_typed: not is_borrowed, notes: @tune.notes, tempo: @tune.tempo }
 }
 
 // The bytes are a header, one for each note, the title, and then the version. With the version

@@ -135,3 +135,11 @@ pub fn arrange(arranged: Plan) { @work.change(it => it.plan = arranged) }
 pub fn reweave() { @work.change(it => it.seed = it.seed +% 1) }
 
 pub fn send_decoys(chosen: Destination) { @work.change(it => it.destination = chosen) }
+
+pub fn hide_as_in(puzzle: Puzzle) {
+  @work.change(it => {
+    it.seed = puzzle.seed
+    it.destination = puzzle.destination
+    it.plan = puzzle.plan
+  })
+}

@@ -43,7 +43,7 @@ pub view Workshop() {
     <tabs.Panel id="workshop">
       match (@open_tab, studio.weave) {
         (:write, _) => <Write on.done={@open_tab = :listen}/>
-        (:set, _) => <YourSet/>
+        (:set, _) => <YourSet on.open={@open_tab = :write}/>
         (_, none) => <TooShort on.write={@open_tab = :write}/>
         (:arrange, some(weave)) => <Arrange weave={weave} on.name={@open_tab = :write}/>
         (:listen, some(weave)) => <Listen

@@ -3,10 +3,11 @@ import icons { Icon }
 import extra/sortable { Sortable }
 import widgets/dialog
 import ./arrange { early_warning }
+import ./editor
 import ./puzzle { Puzzle }
 import ./studio
 
-pub view YourSet() {
+pub view YourSet(on.open) {
   <section class="panel set">
     <hgroup>
       <h2>"Send several tunes in one link."</h2>
@@ -23,13 +24,18 @@ pub view YourSet() {
         tabindex="-1"
         on.move={studio.move_in_set(value.id, value.to.index)}
       >
-        view row(puzzle) { <Entry puzzle={puzzle}/> }
+        view row(puzzle) { <Entry puzzle={puzzle} on.open={on.open()}/> }
       </Sortable>
     }
   </section>
 }
 
-view Entry(puzzle: Puzzle) {
+view Entry(puzzle: Puzzle, on.open) {
+  fn open() {
+    editor.start_from(puzzle.sheet(), hidden_as: puzzle)
+    on.open()
+  }
+
   at = studio.set_puzzles.find(puzzle) else return
 
   <div class="entry">
@@ -41,6 +47,7 @@ view Entry(puzzle: Puzzle) {
       if puzzle.plan.starts_early(puzzle.tune) { <p class="warning">{early_warning}</p> }
     </div>
     <div class="actions">
+      <button class="small" aria-label="Open {puzzle.title}" on.click={open()}>"Open"</button>
       <button
         class="ghost small icon"
         aria-label="Move {puzzle.title} up"

@@ -1,5 +1,5 @@
 import test_tabs { BrowserTab, css, open_tab }
-import ./helpers { FakeSpeaker, add_three_songs, click_all }
+import ./helpers { FakeSpeaker, add_three_songs, click_all, copied_code }
 import ./speaker { Speaker }
 
 with test_tabs, Speaker = FakeSpeaker {}
@@ -130,4 +130,45 @@ test "a tune that another tab removes while the page asks to replace it is added
   click_all(second, ["Your set", "Remove Frère Jacques", agree()])
   first.click("Replace it")
   expect names_in(second) == ["Ode to Joy", "Jingle Bells", "Frère Jacques"]
+}
+
+fn write_mine(tab: BrowserTab) {
+  click_all(tab, ["Write a tune", "Start afresh", "C4", "D4", "E4", "F4"])
+  tab.type(name_field, "Mine")
+}
+
+test "Open shelves the editor's tune, and gives back the link that was added" {
+  tab = open_tab("/")
+  codes = add_three_songs(tab)
+  write_mine(tab)
+  for (at, name) in [(1, "Ode to Joy"), (0, "Frère Jacques"), (2, "Jingle Bells")] {
+    click_all(tab, ["Your set", "Open {name}"])
+    expect tab.value(name_field) == name and tab.texts(css(".shelved")) == ["Mine 4 notes"]
+    tab.click("Challenge a friend")
+    expect copied_code(tab) == codes[at]
+  }
+
+  tab.type("Length of the reveal", "30")
+  expect sizes_in(tab)[2] == "11 notes, revealed in 60 seconds"
+}
+
+test "Open changes nothing if the editor's tune can't be shelved" {
+  tab = with_three_songs()
+  write_mine(tab)
+  tab.click("Challenge a friend")
+  code = copied_code(tab)
+  tab.set_storage_full(true)
+  click_all(tab, ["Your set", "Open Ode to Joy", "Challenge a friend"])
+  expect tab.is_visible("This browser couldn’t save your tune, so it hasn’t been replaced.")
+  expect copied_code(tab) == code
+}
+
+test "after Open, a song's name goes with its last note, and a typed one stays" {
+  tab = with_three_songs()
+  write_mine(tab)
+  add_as(tab, "Happy Birthday")
+  (name, notes, left) = each(("Jingle Bells", 11, ""), ("Happy Birthday", 4, "Happy Birthday"))
+  click_all(tab, ["Your set", "Open {name}"])
+  for _ in 0..notes { tab.click("Delete") }
+  expect tab.value(name_field) == left
 }
