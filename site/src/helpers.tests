@@ -1,5 +1,9 @@
 import test_tabs { BrowserTab, wait }
 import ./mix { Sound }
+import ./plan { Plan, first_plan }
+import ./puzzle { Puzzle, answer_of }
+import ./separation { Destination, Instrument }
+import ./songbook { Song }
 import ./speaker { Speaker }
 
 // A speaker that keeps the test's time. What it was asked to play is read from its calls.
@@ -56,4 +60,19 @@ pub fn add_three_songs(tab: BrowserTab) -> List<Text> {
   tab.type("Length of the reveal", "60")
   tab.click("Add to the set")
   [jacques, joy, copied_code(tab)]
+}
+
+// The puzzles that `add_three_songs` adds.
+pub fn three_songs() -> List<Puzzle> {
+  [puzzle_of(:jacques, 1, :pluck, 45), puzzle_of(:joy, 2, :bell, 20), puzzle_of(:bells, 2, :reed, 60)]
+}
+
+fn puzzle_of(song: Song, seed: u16, instrument: Instrument, seconds: Int) -> Puzzle {
+  Puzzle {
+    title: answer_of(song.title),
+    tune: song.tune(),
+    seed,
+    destination: Destination { instrument },
+    plan: Plan { ..first_plan, seconds },
+  }
 }

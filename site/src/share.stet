@@ -9,24 +9,26 @@ import ./studio
 import ./tune_set { most_tunes }
 
 pub view Share(puzzle: Puzzle, on.name) {
-  var page_address = "{window.location.origin}{window.location.pathname}"
-
-  // The code goes in the fragment, which a browser never sends to a server.
-  live code = puzzle.code()
-
   <div class="row">
     if puzzle.title.is_blank() {
       <p class="muted">"Your friend needs a name to guess."</p>
       <button class="primary" on.click={on.name()}>"Name the tune"</button>
     } else {
-      <button class="primary" on.click={controls.copy_text("{@page_address}#{@code}")}>
-        <Icon name={icons.link}/>"Copy the link"
-      </button>
-      <a class="button" href="#{@code}">"Let them play here"</a>
+      <Send code={puzzle.code()}/>
       <button on.click={add_to_set(puzzle)}><Icon name={icons.list_plus}/>"Add to the set"</button>
     }
   </div>
 }
+
+pub view Send(code: Str) {
+  <button class="primary" on.click={controls.copy_text(link_to(code))}>
+    <Icon name={icons.link}/>"Copy the link"
+  </button>
+  <a class="button" href="#{code}">"Let them play here"</a>
+}
+
+// The code goes in the fragment, which a browser never sends to a server.
+pub fn link_to(code: Str) -> Text { "{window.location.origin}{window.location.pathname}#{code}" }
 
 // A friend may be looking at "Challenge a friend", so nothing here shows the tune's name.
 action add_to_set(puzzle: Puzzle) {

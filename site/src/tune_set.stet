@@ -2,6 +2,8 @@
 import json { Json }
 import ./puzzle { Puzzle }
 
+// A set can be sent once it has this many.
+pub const fewest_tunes = 2
 pub const most_tunes = 10
 
 pub type TuneSet { pub readonly puzzles: List<Puzzle> = [] }

@@ -5,6 +5,8 @@ import widgets/dialog
 import ./arrange { early_warning }
 import ./editor
 import ./puzzle { Puzzle }
+import ./set_link { SetLink }
+import ./share { Send }
 import ./studio
 
 pub view YourSet(on.open) {
@@ -26,6 +28,11 @@ pub view YourSet(on.open) {
       >
         view row(puzzle) { <Entry puzzle={puzzle} on.open={on.open()}/> }
       </Sortable>
+      if SetLink.of(studio.set_puzzles) is some(link) {
+        <div class="row"><Send code={link.code()}/></div>
+      } else {
+        <p class="muted">"Add one more tune, and the set will have a link."</p>
+      }
     }
   </section>
 }

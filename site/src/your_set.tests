@@ -1,5 +1,5 @@
 import test_tabs { BrowserTab, css, open_tab }
-import ./helpers { FakeSpeaker, add_three_songs, click_all, copied_code }
+import ./helpers { FakeSpeaker, add_three_songs, click_all, copied_code, three_songs }
 import ./speaker { Speaker }
 
 with test_tabs, Speaker = FakeSpeaker {}
@@ -171,4 +171,23 @@ test "after Open, a song's name goes with its last note, and a typed one stays" 
   click_all(tab, ["Your set", "Open {name}"])
   for _ in 0..notes { tab.click("Delete") }
   expect tab.value(name_field) == left
+}
+
+test "a set has a link once it has two tunes" {
+  tab = open_tab("/")
+  click_all(tab, ["Challenge a friend", "Add to the set", "Your set"])
+  expect not tab.is_visible("Copy the link") and not tab.is_visible("Let them play here")
+  add_as(tab, "Brother John")
+  tab.click("Your set")
+  code = copied_code(tab)
+  expect tab.attribute(css("a.button"), "href") == "#{code}"
+}
+
+test "the set's link holds just what each tune's own link did, in the order listed" {
+  tab = open_tab("/")
+  codes = add_three_songs(tab)
+  expect codes == three_songs().map(puzzle => puzzle.code())
+  click_all(tab, ["Your set", "Move Jingle Bells up"])
+  expect SetLink.from_code(copied_code(tab))
+    == SetLink { puzzles: [0, 2, 1].map(at => three_songs()[at]) }
 }

@@ -1,0 +1,46 @@
+import ./helpers { three_songs }
+
+fn sample() -> SetLink { SetLink { puzzles: three_songs(), to_beat: 1377 } }
+
+fn is_refused(code: Str) -> Bool {
+  SetLink.from_code(code) is none and Puzzle.from_code(code) is none
+}
+
+test "a set comes back from its code" (first: Puzzle, others: List<Puzzle>, to_beat: Size?) {
+  link = SetLink { puzzles: [first] + others[..min(others.size, 8)] + [first], to_beat }
+  expect SetLink.from_code(link.code()) == link and Puzzle.from_code(link.code()) is none
+}
+
+// Links that have been sent have to go on working.
+test "the layout of a set's code stays the same" {
+  expect sample().code()
+    == "set.GQOs1wC2.1377"
+      + ".AAEAAAEtKGQBHlABFEYBqg4pOUkpKTlJKUlRY0lRY0Zyw6hyZSBKYWNxdWVzAQ"
+      + ".AAIAAgEUKGQBHlABFEYBtA9ZWWFxcWFZSTk5SVlaSEtPZGUgdG8gSm95AQ"
+      + ".AAIAAQE8KGQBHlABFEYByAtJSUtJSUtJYSo4T0ppbmdsZSBCZWxscwE"
+}
+
+test "a set's code that's cut short anywhere is refused" {
+  code = sample().code()
+  for size in 0..code.size { expect is_refused(code[..size]) }
+}
+
+test "a set's code with any one character changed, dropped or doubled is refused" {
+  code = sample().code()
+  for at in 0..code.size {
+    var slips: List<Text> = ["", "é", code[at..at + 1].repeat(2)]
+    for byte in u8(0)..128 {
+      if byte != code[at] { slips.push("{Char(byte)}") }
+    }
+
+    for slip in slips { expect is_refused("{code[..at]}{slip}{code[at + 1..]}") }
+  }
+}
+
+test "a well sealed code is refused if it has too few tunes, too many, or a score that isn't one" {
+  tune = ".{three_songs()[0].code()}"
+  expect SetLink.from_code(seal_of(tune.repeat(10)) + tune.repeat(10)) is not none
+  for body in ["", tune, tune.repeat(11), "-1{tune}{tune}", "x{tune}{tune}", "{tune}{tune}."] {
+    expect is_refused(seal_of(body) + body)
+  }
+}
