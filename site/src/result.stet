@@ -15,13 +15,14 @@ table Replay | label: Str {
   alone      | "Alone"
 }
 
-pub view Result(puzzle: Puzzle, weave: Weave, round: Round, outcome: Outcome, on.accept) {
+// The children go below the answer, and give the score.
+pub view Result(puzzle: Puzzle, round: Round, outcome: Outcome, children: view(), on.accept) {
   var replay = Replay.stopped
+  live weave = Weave(puzzle.tune, puzzle.seed)
   live time = match outcome {
     :solved(at) | :gave_up(at) => at
   }
 
-  live score = clock_text(round.with_penalties(@time))
   live reached = puzzle.plan.separation_at(@time)
   live course: Course = match @replay {
     :hidden => :held(concealed)
@@ -29,10 +30,10 @@ pub view Result(puzzle: Puzzle, weave: Weave, round: Round, outcome: Outcome, on
     :alone => :tune_alone
   }
 
-  live looper = player(weave, puzzle.destination, @course)
+  live looper = player(@weave, puzzle.destination, @course)
 
   <div class="stage" class.without-decoys={@replay == :alone}>
-    <Ring picture={picture_of(weave, @looper.apart, puzzle.destination)} lit={@looper.lit}>
+    <Ring picture={picture_of(@weave, @looper.apart, puzzle.destination)} lit={@looper.lit}>
       <PlayButton is_playing={@looper.is_playing} on.click={@looper.toggle()}/>
     </Ring>
     <section class="panel">
@@ -42,16 +43,8 @@ pub view Result(puzzle: Puzzle, weave: Weave, round: Round, outcome: Outcome, on
         </small>
         <em>{puzzle.title}</em>
       </h2>
+      children()
       if outcome is :solved(_) {
-        <div class="row">
-          <p class="clock">{@score}</p>
-          <button
-            class="small end"
-            on.click={controls.copy_text("I found your hidden tune in {@score}.")}
-          >
-            "Copy my time"
-          </button>
-        </div>
         if not round.misses.is_empty() {
           <p class="muted">
             "That’s {clock_text(@time)} of listening, and {round.misses.size.with_noun("wrong guess", "wrong guesses")}."

@@ -1,0 +1,83 @@
+// A round that hasn't ended, where the reveal plays against the clock.
+import ./picture { picture_of }
+import ./plan { clock_text }
+import ./player { player }
+import ./puzzle { Puzzle }
+import ./ring { Ring }
+import ./round { Guess, Round, penalty_seconds }
+import ./weave { Weave }
+
+table Phase | heading: Str                | advice: Str                                    | button: Str {
+  ready     | "A tune is hidden in here." | "Every second note is a decoy, and the decoys slowly drift away. Stop the clock as soon as you know the tune. Headphones help." | "Start"
+  listening | "Listen…"                   | "Stop the clock as soon as you know the tune." | "I know it!"
+  naming    | "What’s the tune?"          | "The clock has stopped."                       | "Keep listening"
+}
+
+pub view Game(puzzle: Puzzle, round: Round, on.guess: Guess, on.give_up: Int) {
+  var has_started = false
+  var unsent_guess = ""
+  live weave = Weave(puzzle.tune, puzzle.seed)
+  live clock = player(@weave, puzzle.destination, :revealing(puzzle.plan))
+  live phase: Phase = if @clock.is_playing {
+    :listening
+  } else if @has_started {
+    :naming
+  } else {
+    :ready
+  }
+
+  fn start_or_stop() {
+    @clock.toggle()
+    if @clock.is_playing { @has_started = true }
+  }
+
+  <div class="stage">
+    <Ring picture={picture_of(@weave, @clock.apart, puzzle.destination)} lit={@clock.lit}>
+      <button class="round buzzer" class.primary={@phase != :naming} on.click={start_or_stop()}>
+        {@phase.button}
+      </button>
+    </Ring>
+    <section class="panel">
+      <p class="clock" role="timer">{clock_text(round.with_penalties(@clock.elapsed))}</p>
+      <progress
+        aria-label="The reveal"
+        max={puzzle.plan.time_at(100)}
+        value={@clock.elapsed}
+      ></progress>
+      <hgroup><h2>{@phase.heading}</h2><p>{@phase.advice}</p></hgroup>
+      if @phase == :naming {
+        <Answer
+          name={edit @unsent_guess}
+          misses={round.misses}
+          on.guess={on.guess(Guess { name: value, time: @clock.elapsed })}
+          on.give_up={on.give_up(@clock.elapsed)}
+        />
+      }
+    </section>
+  </div>
+}
+
+view Answer(edit name: Text, misses: [Guess], on.guess: Text, on.give_up) {
+  fn submit() {
+    on.guess(@name.trim())
+    @name = ""
+  }
+
+  <form on.submit={submit()}>
+    <label>
+      "Its name"
+      <input autofocus autocomplete="off" maxlength="100" value={edit @name}/>
+    </label>
+    <p role="status" class={if misses.is_empty() { "muted" } else { "danger" }}>
+      if misses.last() is some(miss) {
+        "It isn’t “{miss.name}”. That added {penalty_seconds} seconds."
+      } else {
+        "A wrong guess adds {penalty_seconds} seconds."
+      }
+    </p>
+    <div class="row">
+      <button class="primary" disabled={@name.is_blank()}>"Guess"</button>
+      <button type="button" class="ghost end" on.click={on.give_up()}>"Show me the answer"</button>
+    </div>
+  </form>
+}
