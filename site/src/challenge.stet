@@ -5,14 +5,19 @@ import ./plan { clock_text }
 import ./puzzle { Puzzle }
 import ./result { Result }
 import ./round { Round }
+import ./set_challenge { SetChallenge }
+import ./set_link { SetLink }
 
 pub view Challenge(code: Str) {
   live opened = Puzzle.from_code(code)
+  live opened_set = SetLink.from_code(code)
 
   <main class="dark">
     <Masthead><a href="./">"Hide a tune of your own"</a></Masthead>
     if @opened is some(puzzle) {
       <SingleTune puzzle={puzzle}/>
+    } else if @opened_set is some(link) {
+      <SetChallenge link={link}/>
     } else {
       <div class="empty">
         <h2>"This link has come unraveled."</h2>

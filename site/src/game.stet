@@ -13,7 +13,7 @@ table Phase | heading: Str                | advice: Str                         
   naming    | "What’s the tune?"          | "The clock has stopped."                       | "Keep listening"
 }
 
-pub view Game(puzzle: Puzzle, round: Round, on.guess: Guess, on.give_up: Int) {
+pub view Game(puzzle: Puzzle, round: Round, cost_of_giving_up: Str = "", on.guess: Guess, on.give_up: Int) {
   var has_started = false
   var unsent_guess = ""
   live weave = Weave(puzzle.tune, puzzle.seed)
@@ -52,6 +52,7 @@ pub view Game(puzzle: Puzzle, round: Round, on.guess: Guess, on.give_up: Int) {
           on.guess={on.guess(Guess { name: value, time: @clock.elapsed })}
           on.give_up={on.give_up(@clock.elapsed)}
         />
+        if not cost_of_giving_up.is_empty() { <small class="muted">{cost_of_giving_up}</small> }
       }
     </section>
   </div>

@@ -1,0 +1,2 @@
+.scoreboard { max-width: 46rem; margin-inline: auto }
+.total h3 { margin: 0; color: var(--muted-foreground); font-size: 1rem; font-weight: 400 }

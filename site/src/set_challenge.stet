@@ -1,0 +1,84 @@
+// Plays a set, a round at a time, and then shows its scoreboard.
+import widgets/dialog
+import ./game { Game }
+import ./progress { Move, Place, Progress }
+import ./puzzle { Puzzle }
+import ./result { Result }
+import ./round { Round }
+import ./score { Scores, give_up_seconds, score_of, score_text }
+import ./scoreboard { Scoreboard }
+import ./set_link { SetLink }
+
+pub view SetChallenge(link: SetLink) {
+  var progress = Progress()
+  live place = @progress.place()
+  live scores = Scores(link.puzzles, @progress.passed)
+  live is_over = @place.round == link.puzzles.size
+
+  // The button that was pressed has gone, and on a phone the next round starts far above it.
+  fn show_top() { Window.focus("place") }
+
+  fn play(move: Move) {
+    @progress.play(@place, move, link.puzzles)
+    if move is :go_on { show_top() }
+  }
+
+  action ask_to_start_over() {
+    skip if running
+
+    is_agreed = await dialog.confirm(
+      "Start this set over?",
+      detail: "Your times and guesses in it will be cleared.",
+      accept: "Clear my progress",
+      decline: "Keep it",
+      is_destructive: true,
+    )
+    if is_agreed { @progress.start_over() }
+  }
+
+  <div class="standing">
+    <p id="place" class="place" tabindex="-1">
+      if @is_over {
+        "All {link.puzzles.size} tunes played"
+      } else {
+        "Tune {@place.round + 1} of {link.puzzles.size}"
+      }
+    </p>
+    if not @is_over {
+      <p>"Earlier rounds " <b>{score_text(@scores.total)}</b></p>
+    }
+    <button class="ghost small" on.click={ask_to_start_over()}>"Start over"</button>
+  </div>
+  if @is_over {
+    <Scoreboard scores={@scores}/>
+  } else {
+    <SetRound
+      key={@place}
+      puzzle={link.puzzles[@place.round]}
+      round={@progress.current}
+      is_last={@place.round == link.puzzles.size - 1}
+      on.move={play(value)}
+    />
+  }
+}
+
+view SetRound(puzzle: Puzzle, round: Round, is_last: Bool, on.move: Move) {
+  if round.outcome is some(outcome) {
+    <Result puzzle={puzzle} round={round} outcome={outcome} on.accept={on.move(:count_as_right)}>
+      <div class="row">
+        <p class="clock">{score_text(score_of(round, outcome, puzzle.plan))}</p>
+        <button class="primary end" on.click={on.move(:go_on)}>
+          if is_last { "See my score" } else { "Next tune" }
+        </button>
+      </div>
+    </Result>
+  } else {
+    <Game
+      puzzle={puzzle}
+      round={round}
+      cost_of_giving_up="Giving up scores the time you’ve listened or the reveal’s {puzzle.plan.seconds} seconds, whichever is longer, plus {give_up_seconds} seconds."
+      on.guess={on.move(:guess(value))}
+      on.give_up={on.move(:give_up(value))}
+    />
+  }
+}
