@@ -1,7 +1,10 @@
 // The end of a set: each round's score, and their total.
 import fields
 import extra/data_table
-import ./score { Scores, score_text }
+import ./controls
+import ./score { Scores, describe_lead, score_text }
+import ./set_link { SetLink }
+import ./share { link_to }
 
 data Row { number: Int, title: Text, is_found: Text, wrong_guesses: Int, score: Text }
 Row is fields.Fields
@@ -13,7 +16,7 @@ const columns: List<data_table.Column> = [
   data_table.column("score", "Score", sortable: false, numeric: true),
 ]
 
-pub view Scoreboard(scores: Scores) {
+pub view Scoreboard(link: SetLink, scores: Scores) {
   live rows = List.filled_by(scores.lines.size, at => {
     line = scores.lines[at]
     Row {
@@ -27,12 +30,23 @@ pub view Scoreboard(scores: Scores) {
 
   live table = data_table.table(@rows, row => "{row.number}", columns)
 
+  fn copy_result() {
+    code = SetLink { ..link, to_beat: scores.total }.code()
+    controls.copy_text(
+      "I found {scores.found()} of {scores.lines.size} hidden tunes, and scored {score_text(scores.total)}. Can you beat it? {link_to(code)}",
+    )
+  }
+
   <section class="panel scoreboard">
     <h2>"You found {scores.found()} of {scores.lines.size} hidden tunes."</h2>
     <data_table.Table table={@table} label="Scoreboard" cards={false}/>
     <div class="row spread total">
       <h3>"Total"</h3>
       <p class="clock">{score_text(scores.total)}</p>
+    </div>
+    <div class="row">
+      if link.to_beat is some(score) { <p class="lead">{describe_lead(scores.total, score)}</p> }
+      <button class="primary end" on.click={copy_result()}>"Copy my result"</button>
     </div>
   </section>
 }

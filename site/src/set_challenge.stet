@@ -47,10 +47,11 @@ pub view SetChallenge(link: SetLink) {
     if not @is_over {
       <p>"Earlier rounds " <b>{score_text(@scores.total)}</b></p>
     }
+    if link.to_beat is some(score) { <p>"Score to beat " <b>{score_text(score)}</b></p> }
     <button class="ghost small" on.click={ask_to_start_over()}>"Start over"</button>
   </div>
   if @is_over {
-    <Scoreboard scores={@scores}/>
+    <Scoreboard link={link} scores={@scores}/>
   } else {
     <SetRound
       key={@place}

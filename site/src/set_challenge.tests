@@ -7,7 +7,9 @@ with test_tabs, Speaker = FakeSpeaker {}
 
 fn start() -> Text { role(:button, "Start") }
 
-fn set_address() -> Text { "/#{SetLink { puzzles: three_songs() }.code()}" }
+fn set_address(to_beat: Size? = none) -> Text {
+  "/#{SetLink { puzzles: three_songs(), to_beat }.code()}"
+}
 
 // The clock starts 60 ms after the press, and the page sees the fake's clock one wait late.
 fn listen(tab: BrowserTab, time: Duration) {
@@ -77,6 +79,45 @@ test "a set is played a round at a time, and its total is the sum of the scores 
     "Jingle Bells | Yes | 0 | 1:05.4",
   ]
   expect clock_in(tab) == "2:17.7" and not tab.is_visible("Count it as right")
+  expect tab.count(css(".lead")) == 0
+
+  tab.click("Copy my result")
+  (words, link) = (tab.copied() else "").cut_text(" http")
+  expect words == "I found 2 of 3 hidden tunes, and scored 2:17.7. Can you beat it?"
+  expect (link else "").ends_with(set_address(to_beat: 1377))
+}
+
+test "a result's link shows the score to beat throughout, and how the friend compares" {
+  set_time_limit(120s)
+  tab = open_tab(set_address(to_beat: 1377))
+  expect standing_in(tab) == ["Tune 1 of 3", "Earlier rounds 0:00.0", "Score to beat 2:17.7"]
+  find_the_first(tab)
+  tab.click("Next tune")
+  give_up_the_second(tab)
+  tab.click("Count it as right")
+  expect clock_in(tab) == "0:08.0" and standing_in(tab).has("Score to beat 2:17.7")
+  tab.click("Next tune")
+  find_the_third(tab)
+  tab.click("See my score")
+  expect standing_in(tab) == ["All 3 tunes played", "Score to beat 2:17.7"]
+  expect board_in(tab)[1] == "Ode to Joy | Yes | 0 | 0:08.0" and clock_in(tab) == "1:30.7"
+  expect tab.is_visible("You found 3 of 3 hidden tunes.")
+  expect tab.is_visible("You’re 47.0 seconds ahead.")
+  expect "/#{copied_code(tab, "Copy my result")}" == set_address(to_beat: 907)
+}
+
+// The address is decoded before the page reads it, so "%" and "#" are special.
+test "a result's link that's cut short or has a wrong character has come unraveled" {
+  set_time_limit(120s)
+  address = set_address(to_beat: 1377)
+  slip = each("cut", "A", "%", "#")
+  tab = open_tab(address)
+  for at in 2..address.size {
+    damaged = if slip == "cut" { address[..at] } else { address[..at] + slip + address[at + 1..] }
+    if damaged == address or damaged == "/#" { continue }
+    tab.visit(damaged)
+    expect tab.texts(css("h2")) == ["This link has come unraveled."]
+  }
 }
 
 // Listens for a while, and returns each sound with its start, the words on show, and the picture.
