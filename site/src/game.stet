@@ -13,17 +13,27 @@ table Phase | heading: Str                | advice: Str                         
   naming    | "What’s the tune?"          | "The clock has stopped."                       | "Keep listening"
 }
 
-pub view Game(puzzle: Puzzle, round: Round, cost_of_giving_up: Str = "", on.guess: Guess, on.give_up: Int) {
+// A reload loses no more than this much of the listening.
+const report_every_ms = 250
+
+// `listened` is how far the round has got, by what `on.listen` has reported here or in other tabs.
+pub view Game(puzzle: Puzzle, round: Round, listened: Int = 0, cost_of_giving_up: Str = "", on.listen: Int, on.guess: Guess, on.give_up: Int) {
   var has_started = false
   var unsent_guess = ""
   live weave = Weave(puzzle.tune, puzzle.seed)
-  live clock = player(@weave, puzzle.destination, :revealing(puzzle.plan))
+  live clock = player(@weave, puzzle.destination, :revealing(puzzle.plan), heard: listened)
   live phase: Phase = if @clock.is_playing {
     :listening
-  } else if @has_started {
+  } else if @has_started or listened > 0 or not round.misses.is_empty() {
     :naming
   } else {
     :ready
+  }
+
+  task report_listening {
+    restart on @clock.elapsed / report_every_ms, @clock.is_playing
+
+    on.listen(@clock.elapsed)
   }
 
   fn start_or_stop() {

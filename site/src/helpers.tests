@@ -1,8 +1,9 @@
-import test_tabs { BrowserTab, wait }
+import test_tabs { BrowserTab, css, role, wait }
 import ./mix { Sound }
 import ./plan { Plan, first_plan }
 import ./puzzle { Puzzle, answer_of }
 import ./separation { Destination, Instrument }
+import ./set_link { SetLink }
 import ./songbook { Song }
 import ./speaker { Speaker }
 
@@ -76,3 +77,31 @@ fn puzzle_of(song: Song, seed: u16, instrument: Instrument, seconds: Int) -> Puz
     plan: Plan { ..first_plan, seconds },
   }
 }
+
+pub fn start() -> Text { role(:button, "Start") }
+
+pub fn set_address(to_beat: Size? = none) -> Text {
+  "/#{SetLink { puzzles: three_songs(), to_beat }.code()}"
+}
+
+// The clock starts 60 ms after the press, and the page sees the fake's clock one wait late.
+pub fn listen(tab: BrowserTab, time: Duration) {
+  tab.click(if tab.is_visible(start()) { "Start" } else { "Keep listening" })
+  listen_for(time)
+  wait(Duration.from_ms(time.ms() % 100 + 60))
+  wait(20ms)
+}
+
+pub fn stop_after(tab: BrowserTab, time: Duration) {
+  listen(tab, time)
+  tab.click("I know it!")
+}
+
+pub fn guess(tab: BrowserTab, name: Str) {
+  tab.type("Its name", name)
+  tab.press("enter")
+}
+
+pub fn clock_in(tab: BrowserTab) -> Text { tab.texts(css(".clock")).join(" ") }
+
+pub fn standing_in(tab: BrowserTab) -> List<Text> { tab.texts(css(".standing p")) }

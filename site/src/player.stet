@@ -37,11 +37,18 @@ fn play_step(weave: Weave, step: Size, apart: Separation, destination: Destinati
   Speaker.play(sound_at(weave, step, apart, destination), origin + start_of(weave.tune, step))
 }
 
-pub helper player(weave: Weave, destination: Destination, course: Course) {
+// `heard` is how far the loop has been played before a reload, or in another tab. It goes on from
+// there.
+pub helper player(weave: Weave, destination: Destination, course: Course, heard: Int = 0) {
   pub var is_playing = false
 
   // How long it has played, in milliseconds, leaving out any pauses.
-  pub var elapsed = 0
+  pub live elapsed = max(@played, heard)
+
+  var played = 0
+
+  // A tab whose sound was suspended skips ahead, or it would play with its clock standing still.
+  live is_left_behind = heard - @played > 1000
 
   var step: Size = 0
 
@@ -50,7 +57,11 @@ pub helper player(weave: Weave, destination: Destination, course: Course) {
 
   pub live apart = separation_at(@elapsed)
 
-  pub fn play() { @is_playing = wake_speaker() }
+  pub fn play() {
+    @played = @elapsed
+    @is_playing = wake_speaker()
+  }
+
   pub fn pause() { @is_playing = false }
 
   pub fn toggle() {
@@ -59,7 +70,7 @@ pub helper player(weave: Weave, destination: Destination, course: Course) {
 
   pub fn stop() {
     pause()
-    @elapsed = 0
+    @played = 0
   }
 
   fn separation_at(time: Int) -> Separation {
@@ -73,9 +84,10 @@ pub helper player(weave: Weave, destination: Destination, course: Course) {
 
   task perform {
     run while @is_playing
-    restart on weave.tune
+    restart on weave.tune, @is_left_behind
 
     _performance = Performance {}
+    @played = @elapsed
     var next: Size = 0
     while start_of(weave.tune, next) < @elapsed { next += 1 }
     @step = next
@@ -90,8 +102,8 @@ pub helper player(weave: Weave, destination: Destination, course: Course) {
         next += 1
       }
 
-      @elapsed = max(@elapsed, now - origin)
-      while start_of(weave.tune, @step + 1) <= @elapsed { @step += 1 }
+      @played = max(@played, now - origin)
+      while start_of(weave.tune, @step + 1) <= @played { @step += 1 }
       await sleep(20ms)
     }
   }

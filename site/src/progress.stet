@@ -1,11 +1,35 @@
 // How far a friend has got in a set.
+import json { Json }
 import ./puzzle { Puzzle }
 import ./round { Guess, Round }
 
 // A round of one attempt at a set. "Start over" begins the next attempt.
 pub data Place { attempt: Int = 0, round: Size = 0 }
+Place is Json
+
+// How long the latest round has been listened to, in milliseconds.
+pub data Listening { place: Place = Place {}, time: Int = 0 }
+Listening is Json
+
+pub fn Listening.time_in(self, place: Place) -> Int {
+  if place == @place { @time } else { 0 }
+}
+
+pub fn Listening.reach(edit self, place: Place, time: Int) {
+  claim @time_in(place) == max(time, old @time_in(place))
+
+  self = Listening { place, time: max(time, @time_in(place)) }
+}
 
 pub type Move = guess(Guess) | give_up(time: Int) | count_as_right | go_on
+
+pub fn Move.no_sooner_than(self, listened: Int) -> Move {
+  match self {
+    :guess(guess) => :guess(Guess { ..guess, time: max(guess.time, listened) })
+    :give_up(time) => :give_up(max(time, listened))
+    :count_as_right | :go_on => self
+  }
+}
 
 // `passed` has the rounds that the friend has gone on from.
 pub type Progress {
@@ -14,6 +38,8 @@ pub type Progress {
   pub readonly current: Round = Round(),
 }
   claim every round in @passed { round.outcome is not none }
+
+pub Progress is Json
 
 pub fn Progress.new() -> Progress { Progress {} }
 

@@ -1,4 +1,5 @@
 // One friend's attempt at a puzzle: their guesses, and the time that they end with.
+import json { Json }
 import unicode
 
 pub const penalty_seconds = 5
@@ -9,6 +10,10 @@ pub data Guess { name: Text, time: Int }
 pub type Outcome = solved(time: Int) | gave_up(time: Int)
 
 pub type Round { pub readonly misses: List<Guess> = [], pub readonly outcome: Outcome? = none }
+
+Guess is Json
+Outcome is Json
+pub Round is Json
 
 pub fn Round.new() -> Round { Round {} }
 

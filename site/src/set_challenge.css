@@ -10,3 +10,4 @@
 .place { color: var(--foreground); font: 1.4rem var(--font-heading); outline: none }
 .standing b { color: var(--foreground); font-weight: 600; font-variant-numeric: tabular-nums }
 .standing button { margin-inline-start: auto }
+.unsaved { margin-bottom: 1rem }

@@ -1,16 +1,18 @@
 // Plays a set, a round at a time, and then shows its scoreboard.
 import widgets/dialog
 import ./game { Game }
-import ./progress { Move, Place, Progress }
+import ./progress { Move, Place }
 import ./puzzle { Puzzle }
 import ./result { Result }
 import ./round { Round }
+import ./saved_progress { saved_progress }
 import ./score { Scores, give_up_seconds, score_of, score_text }
 import ./scoreboard { Scoreboard }
 import ./set_link { SetLink }
 
 pub view SetChallenge(link: SetLink) {
-  var progress = Progress()
+  live saved = saved_progress(link)
+  live progress = @saved.progress
   live place = @progress.place()
   live scores = Scores(link.puzzles, @progress.passed)
   live is_over = @place.round == link.puzzles.size
@@ -18,8 +20,8 @@ pub view SetChallenge(link: SetLink) {
   // The button that was pressed has gone, and on a phone the next round starts far above it.
   fn show_top() { Window.focus("place") }
 
-  fn play(move: Move) {
-    @progress.play(@place, move, link.puzzles)
+  fn play(place: Place, move: Move) {
+    @saved.play(place, move)
     if move is :go_on { show_top() }
   }
 
@@ -33,7 +35,7 @@ pub view SetChallenge(link: SetLink) {
       decline: "Keep it",
       is_destructive: true,
     )
-    if is_agreed { @progress.start_over() }
+    if is_agreed { @saved.start_over() }
   }
 
   <div class="standing">
@@ -50,20 +52,35 @@ pub view SetChallenge(link: SetLink) {
     if link.to_beat is some(score) { <p>"Score to beat " <b>{score_text(score)}</b></p> }
     <button class="ghost small" on.click={ask_to_start_over()}>"Start over"</button>
   </div>
+  if @saved.has_failed {
+    <p class="warning unsaved" role="status">
+      "This browser can’t save your progress, so a reload will lose it."
+    </p>
+  }
   if @is_over {
     <Scoreboard link={link} scores={@scores}/>
   } else {
+    shown = @place
     <SetRound
-      key={@place}
+      key={shown}
       puzzle={link.puzzles[@place.round]}
       round={@progress.current}
+      listened={@saved.listened}
       is_last={@place.round == link.puzzles.size - 1}
-      on.move={play(value)}
+      on.listen={@saved.listen(shown, value)}
+      on.move={play(shown, value)}
     />
   }
 }
 
-view SetRound(puzzle: Puzzle, round: Round, is_last: Bool, on.move: Move) {
+view SetRound(
+  puzzle: Puzzle,
+  round: Round,
+  listened: Int,
+  is_last: Bool,
+  on.listen: Int,
+  on.move: Move,
+) {
   if round.outcome is some(outcome) {
     <Result puzzle={puzzle} round={round} outcome={outcome} on.accept={on.move(:count_as_right)}>
       <div class="row">
@@ -77,7 +94,9 @@ view SetRound(puzzle: Puzzle, round: Round, is_last: Bool, on.move: Move) {
     <Game
       puzzle={puzzle}
       round={round}
+      listened={listened}
       cost_of_giving_up="Giving up scores the time you’ve listened or the reveal’s {puzzle.plan.seconds} seconds, whichever is longer, plus {give_up_seconds} seconds."
+      on.listen={on.listen(value)}
       on.guess={on.move(:guess(value))}
       on.give_up={on.move(:give_up(value))}
     />

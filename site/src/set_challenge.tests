@@ -1,37 +1,12 @@
-import test_tabs { BrowserTab, css, open_tab, role, wait }
-import ./helpers { FakeSpeaker, add_three_songs, click_all, copied_code, listen_for, three_songs }
+import test_tabs { BrowserTab, css, open_tab }
+import ./helpers {
+  FakeSpeaker, add_three_songs, click_all, clock_in, copied_code, guess, listen, listen_for,
+  set_address, standing_in, start, stop_after, three_songs,
+}
 import ./mix { Sound }
 import ./speaker { Speaker }
 
 with test_tabs, Speaker = FakeSpeaker {}
-
-fn start() -> Text { role(:button, "Start") }
-
-fn set_address(to_beat: Size? = none) -> Text {
-  "/#{SetLink { puzzles: three_songs(), to_beat }.code()}"
-}
-
-// The clock starts 60 ms after the press, and the page sees the fake's clock one wait late.
-fn listen(tab: BrowserTab, time: Duration) {
-  tab.click(if tab.is_visible(start()) { "Start" } else { "Keep listening" })
-  listen_for(time)
-  wait(Duration.from_ms(time.ms() % 100 + 60))
-  wait(20ms)
-}
-
-fn stop_after(tab: BrowserTab, time: Duration) {
-  listen(tab, time)
-  tab.click("I know it!")
-}
-
-fn guess(tab: BrowserTab, name: Str) {
-  tab.type("Its name", name)
-  tab.press("enter")
-}
-
-fn clock_in(tab: BrowserTab) -> Text { tab.texts(css(".clock")).join(" ") }
-
-fn standing_in(tab: BrowserTab) -> List<Text> { tab.texts(css(".standing p")) }
 
 fn board_in(tab: BrowserTab) -> List<Text> {
   tab.texts(css("tbody td")).chunks(4).map(cells => cells.join(" | "))
@@ -85,6 +60,11 @@ test "a set is played a round at a time, and its total is the sum of the scores 
   (words, link) = (tab.copied() else "").cut_text(" http")
   expect words == "I found 2 of 3 hidden tunes, and scored 2:17.7. Can you beat it?"
   expect (link else "").ends_with(set_address(to_beat: 1377))
+
+  for (to_beat, lead) in [(907, "You’re 47.0 seconds behind."), (1377, "It’s a tie.")] {
+    other = open_tab(set_address(to_beat: to_beat))
+    expect board_in(other) == board_in(tab) and other.texts(css(".lead")) == [lead]
+  }
 }
 
 test "a result's link shows the score to beat throughout, and how the friend compares" {

@@ -1,6 +1,7 @@
 // A set of puzzles, and how it's packed into a link.
 import codec
 import crc
+import sha256
 import ./puzzle { Puzzle }
 import ./tune_set { fewest_tunes, most_tunes }
 
@@ -23,6 +24,11 @@ pub fn SetLink.code(self) -> Text {
   var body = if @to_beat is some(score) { "{score}" } else { "" }
   for puzzle in @puzzles { body.add(".{puzzle.code()}") }
   seal_of(body) + body
+}
+
+// Links share their progress just when they have the same puzzles in the same order.
+pub fn SetLink.progress_id(self) -> Text {
+  codec.base64_url(sha256.sha256(SetLink { puzzles: @puzzles }.code()))
 }
 
 // The body's size shows up any cut, and its CRC any wrong character. A single tune's code has no

@@ -1,0 +1,122 @@
+import test_tabs { BrowserTab, css, open_blank_tab, open_tab }
+import ./helpers {
+  FakeSpeaker, add_three_songs, click_all, clock_in, guess, listen, listen_for, set_address,
+  sounds_heard, standing_in, start, stop_after, three_songs,
+}
+import ./speaker { Speaker }
+
+with test_tabs, Speaker = FakeSpeaker {}
+
+fn expect_silence() {
+  before = sounds_heard().size
+  listen_for(1s)
+  expect sounds_heard().size == before
+}
+
+// The first tab finds the first tune, and is still playing the second, after one wrong guess.
+fn two_tabs_in_mid_round() -> (BrowserTab, BrowserTab) {
+  (first, second) = (open_tab(set_address()), open_tab(set_address()))
+  stop_after(first, 2s)
+  guess(first, "Frère Jacques")
+  first.click("Next tune")
+  stop_after(first, 8s)
+  guess(first, "Yankee Doodle")
+  listen(first, 7s)
+  (first, second)
+}
+
+test "a reload and a second tab keep the place, the wrong guess and the listening" {
+  (first, second) = two_tabs_in_mid_round()
+  first.reload()
+  expect_silence()
+  for tab in [first, second] {
+    expect standing_in(tab) == ["Tune 2 of 3", "Earlier rounds 0:02.0"]
+    expect "0:19.0" <= clock_in(tab) <= "0:20.0" and tab.is_visible("Keep listening")
+  }
+
+  second.click("Keep listening")
+  while clock_in(second) < "0:31.0" { listen_for(100ms) }
+  click_all(second, ["I know it!", "Show me the answer"])
+  for tab in [first, second] {
+    tab.reload()
+    expect tab.texts(css("h2")) == ["The tune was Ode to Joy"] and clock_in(tab) == "1:01.0"
+    expect tab.count(css("input")) == 0
+  }
+}
+
+test "after a reload the reveal goes on from where it was, with the sounds that were due" {
+  alone = open_tab("/#{three_songs()[0].code()}", browser: "phone")
+  stop_after(alone, 20s)
+  whole = sounds_heard()
+
+  tab = open_tab(set_address())
+  stop_after(tab, 15s)
+  picture = tab.attribute(css(".decoys path:first-of-type"), "d")
+  tab.reload()
+  expect clock_in(tab) == "0:15.0"
+  expect tab.attribute(css(".decoys path:first-of-type"), "d") == picture
+
+  // The first sound after 15 seconds is step 77, the third lap's eleventh decoy, at 15.18.
+  before = sounds_heard().size
+  stop_after(tab, 3s)
+  expect sounds_heard()[before..][..10] == whole[77..87]
+}
+
+test "another order of the same tunes has its own progress, and Start over clears only one" {
+  (first, second) = two_tabs_in_mid_round()
+  first.click("I know it!")
+  other = open_tab("/#{SetLink { puzzles: three_songs().reversed() }.code()}")
+  expect standing_in(other)[0] == "Tune 1 of 3" and clock_in(other) == "0:00.0"
+  click_all(other, ["Start over", "Clear my progress"])
+  click_all(second, ["Start over", "Keep it"])
+  second.reload()
+  expect standing_in(second)[0] == "Tune 2 of 3" and clock_in(second) == "0:20.0"
+
+  stop_after(other, 1s)
+  listen(first, 1s)
+  click_all(second, ["Start over", "Clear my progress"])
+  expect_silence()
+  second.reload()
+  for tab in [first, second] {
+    expect standing_in(tab) == ["Tune 1 of 3", "Earlier rounds 0:00.0"]
+    expect clock_in(tab) == "0:00.0" and tab.is_visible(start())
+  }
+
+  expect clock_in(other) == "0:01.0"
+}
+
+test "playing changes none of the friend's own work, shelf or set" {
+  tab = open_tab("/")
+  _ = add_three_songs(tab)
+  click_all(tab, ["Write a tune", "C4", "Ode to Joy", "G4"])
+  saved = tab.stored_keys(:unsent).map(key => (key, tab.stored(:unsent, key)))
+  expect saved.size == 2
+
+  click_all(tab, ["Your set", "Let them play here"])
+  for button in ["Next tune", "Next tune", "See my score"] {
+    stop_after(tab, 1s)
+    click_all(tab, ["Show me the answer", button])
+  }
+
+  click_all(tab, ["Start over", "Clear my progress", "Hide a tune of your own", "Write a tune"])
+  for (key, text) in saved { expect tab.stored(:unsent, key) == text }
+  expect tab.texts(css(".shelved")) == ["Jingle Bells 12 notes"]
+}
+
+test "a browser that can't save plays to the end, and says that a reload will lose it" {
+  tab = open_blank_tab()
+  tab.set_storage_full(true)
+  tab.visit(set_address())
+  for at, puzzle in three_songs() {
+    stop_after(tab, 1s)
+    guess(tab, "Yankee Doodle")
+    stop_after(tab, 1s)
+    guess(tab, puzzle.title)
+    tab.click(if at < 2 { "Next tune" } else { "See my score" })
+  }
+
+  expect clock_in(tab) == "0:21.0"
+  expect tab.is_visible("This browser can’t save your progress, so a reload will lose it.")
+  click_all(tab, ["Start over", "Clear my progress"])
+  expect standing_in(tab)[0] == "Tune 1 of 3" and clock_in(tab) == "0:00.0"
+}
