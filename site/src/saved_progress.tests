@@ -1,8 +1,11 @@
+import json
+import random
 import test_tabs { BrowserTab, css, open_blank_tab, open_tab }
 import ./helpers {
   FakeSpeaker, add_three_songs, click_all, clock_in, guess, listen, listen_for, set_address,
   sounds_heard, standing_in, start, stop_after, three_songs,
 }
+import ./round { Guess }
 import ./speaker { Speaker }
 
 with test_tabs, Speaker = FakeSpeaker {}
@@ -119,4 +122,120 @@ test "a browser that can't save plays to the end, and says that a reload will lo
   expect tab.is_visible("This browser can’t save your progress, so a reload will lose it.")
   click_all(tab, ["Start over", "Clear my progress"])
   expect standing_in(tab)[0] == "Tune 1 of 3" and clock_in(tab) == "0:00.0"
+}
+
+test "opening the link again in the same tab stops the clock, as a reload does" {
+  tab = open_tab(set_address())
+  listen(tab, 2s)
+  tab.visit(set_address())
+  expect_silence()
+  expect "0:01.0" <= clock_in(tab) <= "0:02.0" and tab.is_visible("Keep listening")
+}
+
+// Saves as another tab would, a moment before this one hears of it.
+fn save_unheard(tab: BrowserTab, slot: Str, text: Str) {
+  id = SetLink { puzzles: three_songs() }.progress_id()
+  tab.store(:unsent, "hidden-tune-{slot}/{id}", text, is_heard: false)
+}
+
+test "a tab that's behind adds its guess to the other's, at the later time" {
+  tab = open_tab(set_address())
+  stop_after(tab, 1s)
+  var theirs = Progress()
+  theirs.play(Place {}, :guess(Guess { name: "Yesterday", time: 9000 }), three_songs())
+  save_unheard(tab, "rounds", json.encode(theirs))
+  save_unheard(tab, "listening", json.encode(Listening { time: 9000 }))
+  guess(tab, "Frère Jacques")
+  expect clock_in(tab) == "0:14.0"
+}
+
+test "a tab that's behind can't change a round that the other has ended" {
+  tab = open_tab(set_address())
+  stop_after(tab, 1s)
+  var theirs = Progress()
+  has_gone_on = each(false, true)
+  theirs.play(Place {}, :give_up(1000), three_songs())
+  if has_gone_on { theirs.play(Place {}, :go_on, three_songs()) }
+  save_unheard(tab, "rounds", json.encode(theirs))
+  guess(tab, "Frère Jacques")
+  expect clock_in(tab) == if has_gone_on { "0:00.0" } else { "1:15.0" }
+}
+
+test "a tab that's playing skips ahead to another that has listened much further" {
+  tab = open_tab(set_address())
+  listen(tab, 1s)
+  save_unheard(tab, "listening", json.encode(Listening { time: 40_000 }))
+  listen_for(2s)
+  expect "0:41.0" <= clock_in(tab) <= "0:42.0"
+  expect sounds_heard().reversed()[..2].any(sound => sound.pan == 100)
+}
+
+fn tenths_in(clock: Str) -> Int {
+  (minutes, some(rest)) = clock.cut(':') else panic("a clock has a colon")
+  600 * (minutes.to_int() else panic("minutes"))
+    + (rest.replace(".", "").to_int() else panic("seconds"))
+}
+
+// The model has what a friend would note down: the wrong guesses, how long anything has played, and
+// each score as it was first shown.
+test "whatever two tabs do, even while both are playing, nothing is taken back" {
+  set_time_limit(120s)
+  var rng = random.new(each(0..5))
+  both = [open_tab(set_address()), open_tab(set_address())]
+  var scores = List<Int>(), score: Int? = none, misses = 0, least = 0, most = 0
+  while scores.size < 3 {
+    tab = both[rng.below(2)]
+    puzzle = three_songs()[scores.size]
+    shown = tenths_in(clock_in(tab))
+    is_naming = tab.count(css("input")) == 1
+    match rng.below(12) {
+      0 | 1 => tab.reload()
+      2..=7 if score is none => tab.click(css(".buzzer"))
+      8 | 9 if is_naming => {
+        guess(tab, "Yankee Doodle")
+        misses += 1
+      }
+      10 if is_naming => {
+        guess(tab, puzzle.title)
+        score = shown
+      }
+      11 if is_naming => {
+        tab.click("Show me the answer")
+        score = 10 * puzzle.plan.seconds + 300 + 50 * misses
+      }
+      2..=4 if score is some(ended) => {
+        tab.click(if scores.size < 2 { "Next tune" } else { "See my score" })
+        scores.push(ended)
+        score = none
+        misses = 0
+        least = 0
+        most = 0
+      }
+      else => {}
+    }
+
+    if scores.size == 3 { break }
+    if both.any(either => either.texts(css(".buzzer")) == ["I know it!"]) { most += 6 }
+    listen_for(600ms)
+    clocks = both.map(either => tenths_in(clock_in(either)))
+    for either in both {
+      expect standing_in(either)[0] == "Tune {scores.size + 1} of 3"
+      expect tenths_in(either.texts(css(".standing b"))[0]) == scores.sum()
+    }
+
+    for clock in clocks {
+      if score is some(ended) {
+        expect clock == ended
+      } else {
+        expect least - 10 <= clock - 50 * misses <= most
+      }
+    }
+
+    least = max(least, max(clocks[0], clocks[1]) - 50 * misses)
+  }
+
+  for tab in both {
+    expect tab.texts(css("tbody td:last-child")).map(tenths_in) == scores
+    expect tenths_in(clock_in(tab)) == scores.sum()
+  }
 }

@@ -17,6 +17,17 @@ pub view SetChallenge(link: SetLink) {
   live scores = Scores(link.puzzles, @progress.passed)
   live is_over = @place.round == link.puzzles.size
 
+  // A browser loads nothing if the link is opened again in this tab, or Back returns to it. So the
+  // round's screen is made afresh, which stops its sound and its clock.
+  var visits = 0
+
+  task count_visits {
+    loop {
+      await Window.wait_for(["popstate", "pageshow"])
+      @visits += 1
+    }
+  }
+
   // The button that was pressed has gone, and on a phone the next round starts far above it.
   fn show_top() { Window.focus("place") }
 
@@ -62,7 +73,7 @@ pub view SetChallenge(link: SetLink) {
   } else {
     shown = @place
     <SetRound
-      key={shown}
+      key={(shown, @visits)}
       puzzle={link.puzzles[@place.round]}
       round={@progress.current}
       listened={@saved.listened}
