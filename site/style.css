@@ -86,6 +86,12 @@ fieldset.bare:disabled { opacity: 0.5 }
   .stage { grid-template-columns: minmax(0, 1fr) }
 }
 
+/* All four tabs have to show on a phone. */
+@media (max-width: 28rem) {
+  .masthead [role="tablist"] { flex-wrap: wrap; justify-content: space-between; gap: 0 0.5rem; width: 100% }
+  .masthead [role="tab"] { font-size: 0.85rem }
+}
+
 @media (max-height: 30rem) {
   [data-kind] { font-size: 0.75rem }
 }

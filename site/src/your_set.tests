@@ -1,6 +1,9 @@
-import test_tabs { BrowserTab, css, open_tab }
-import ./helpers { FakeSpeaker, add_three_songs, click_all, copied_code, three_songs }
+import json
+import test_tabs { BrowserTab, css, open_tab, wait }
+import ./helpers { FakeSpeaker, add_three_songs, click_all, copied_code, guess, three_songs }
+import ./sheet { Sheet }
 import ./speaker { Speaker }
+import ./tune { Note }
 
 with test_tabs, Speaker = FakeSpeaker {}
 
@@ -190,4 +193,39 @@ test "the set's link holds just what each tune's own link did, in the order list
   click_all(tab, ["Your set", "Move Jingle Bells up"])
   expect SetLink.from_code(copied_code(tab))
     == SetLink { puzzles: [0, 2, 1].map(at => three_songs()[at]) }
+}
+
+test "the largest set plays in the order listed, and its list and scoreboard fit a phone" {
+  set_time_limit(240s)
+  tab = open_tab("/")
+  tab.resize(360, 700)
+  notes = List.filled_by(48, at => Note { pitch: 60 + at % 25, length: 8 })
+  tab.store(:unsent, "hidden-tune-work", "\{\"sheet\":{json.encode(Sheet { notes })}}")
+  names = List.filled_by(11, at => "{"W".repeat(58)}{at + 10}")
+  for name in names { add_as(tab, name) }
+  expect tab.is_visible("A set can have 10 tunes at most.")
+  add_as(tab, names[4])
+  click_all(tab, ["Replace it", "Your set"])
+
+  // No time has passed, so all twelve notices are still up.
+  wait(60s)
+  click_all(tab, ["Move {names[9]} up", "Remove {names[0]}", agree()])
+
+  listed = names[1..8] + [names[9], names[8]]
+  expect names_in(tab) == listed and sizes_in(tab).all(size => size.starts_with("48 notes"))
+  expect not tab.overflows_horizontally(css("html, [role=tablist], .entry"))
+
+  tab.click("Let them play here")
+  for at, name in listed {
+    click_all(tab, ["Start", "I know it!"])
+    guess(tab, "Yankee Doodle")
+    tab.click("Show me the answer")
+    expect tab.texts(css("h2 em")) == [name] and not tab.overflows_horizontally(css("html"))
+    tab.click(if at < 8 { "Next tune" } else { "See my score" })
+  }
+
+  expect tab.texts(css("tbody td:first-child")) == listed
+  expect tab.texts(css(".clock")) == ["12:00.0"]
+  expect not tab.overflows_horizontally(css("html, td"))
+  for cell in tab.bounding_boxes(css("th, td")) { expect cell.x + cell.width <= 344.0 }
 }
