@@ -18,10 +18,10 @@ pub fn SetLink.of(puzzles: [Puzzle], to_beat: Size? = none) -> SetLink? {
   SetLink { puzzles, to_beat }
 }
 
-// A code is a seal and then a body, as in "set.CHECK.1377.PUZZLE.PUZZLE". The body has any score to
-// beat, and then the code of each puzzle's own link.
+// A code is a seal and then a body, as in "set.CHECK.1377.PUZZLE.PUZZLE". The body has the score to
+// beat or "new", and then the code of each puzzle's own link.
 pub fn SetLink.code(self) -> Text {
-  var body = if @to_beat is some(score) { "{score}" } else { "" }
+  var body = if @to_beat is some(score) { "{score}" } else { "new" }
   for puzzle in @puzzles { body.add(".{puzzle.code()}") }
   seal_of(body) + body
 }
@@ -56,8 +56,5 @@ pub fn SetLink.from_code(code: Str) -> SetLink? {
   (score, codes) = (try body.utf8()).cut('.')
   var puzzles = List<Puzzle>()
   for puzzle_code in (try codes).split('.') { puzzles.push(try Puzzle.from_code(puzzle_code)) }
-  SetLink.of(
-    puzzles,
-    to_beat: if score.is_empty() { none } else { try Size.of(try score.to_int()) },
-  )
+  SetLink.of(puzzles, to_beat: if score == "new" { none } else { try Size.of(try score.to_int()) })
 }

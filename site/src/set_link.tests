@@ -20,6 +20,12 @@ test "the layout of a set's code stays the same" {
       + ".AAIAAQE8KGQBHlABFEYByAtJSUtJSUtJYSo4T0ppbmdsZSBCZWxscwE"
 }
 
+// Progress that's been saved is found by this.
+test "a set's progress has the same id as it always has, whatever its score to beat" {
+  expect SetLink { ..sample(), to_beat: each(none, 0, 1377) }.progress_id()
+    == "_bIOGQGY2pwMgmwNd06Faf3b5Y42Y3M1FuTPjbnij4U"
+}
+
 test "a set's code that's cut short anywhere is refused" {
   code = sample().code()
   for size in 0..code.size { expect is_refused(code[..size]) }
@@ -39,8 +45,9 @@ test "a set's code with any one character changed, dropped or doubled is refused
 
 test "a well sealed code is refused if it has too few tunes, too many, or a score that isn't one" {
   tune = ".{three_songs()[0].code()}"
-  expect SetLink.from_code(seal_of(tune.repeat(10)) + tune.repeat(10)) is not none
-  for body in ["", tune, tune.repeat(11), "-1{tune}{tune}", "x{tune}{tune}", "{tune}{tune}."] {
+  ten = "new{tune.repeat(10)}"
+  expect SetLink.from_code(seal_of(ten) + ten) is not none
+  for body in ["", "new{tune}", ten + tune, ten + ".", "-1{tune}{tune}", "x{tune}{tune}"] {
     expect is_refused(seal_of(body) + body)
   }
 }
