@@ -68,8 +68,8 @@ hgroup p { margin-top: 0.5rem }
 
 .clock { font-size: 3.25rem; font-weight: 300; line-height: 1; font-variant-numeric: tabular-nums }
 
-/* A toast may hold a link, which has no spaces to break at. */
-[data-kind] { overflow-wrap: anywhere }
+/* A toast may hold a link, which has no spaces to break at. A set's can be taller than the screen. */
+[data-kind] { overflow-wrap: anywhere; max-height: 80dvh; overflow-y: auto; align-items: safe center }
 
 /* A question may hold a tune's name, which needn't have any either. */
 dialog.confirm { overflow-wrap: anywhere }

@@ -31,6 +31,25 @@ HOLD_DATABASES = """{
     }
 }"""
 
+# A transaction waits for the ones before it, so a slow machine has time for a write that's begun.
+FINISH_WRITES = """(async () => {
+    for (const { name } of await indexedDB.databases()) {
+        const opening = indexedDB.open(name)
+        await new Promise(done => (opening.onsuccess = done))
+        const last = opening.result.transaction(opening.result.objectStoreNames, "readwrite")
+        await new Promise(done => (last.oncomplete = done))
+        opening.result.close()
+    }
+})()"""
+
+REFUSE_STORAGE = """
+    const refuse = () => { throw new DOMException("Access is denied", "SecurityError") }
+    for (const name of ["localStorage", "sessionStorage"]) {
+        Object.defineProperty(window, name, { get: refuse })
+    }
+    IDBFactory.prototype.open = refuse
+"""
+
 
 def find_chromium():
     names = [os.environ.get("CHROME_PATH"), "chromium", "chromium-browser", "google-chrome"]
@@ -68,8 +87,17 @@ class PageTest(unittest.TestCase):
         self._start_chromium()
         self._open_tab()
 
-    def _open_tab(self):
-        target = self.send("Target.createTarget", url="about:blank")["targetId"]
+    def open_window(self):
+        """Goes to a new window, which has its own process. Returns the old one, for `switch_to`."""
+        earlier, self._session = self._session, None
+        self._open_tab(newWindow=True)
+        return earlier
+
+    def switch_to(self, window):
+        self._session = window
+
+    def _open_tab(self, **options):
+        target = self.send("Target.createTarget", url="about:blank", **options)["targetId"]
         attached = self.send("Target.attachToTarget", targetId=target, flatten=True)
         self._session = attached["sessionId"]
         self.send("Page.enable")
@@ -155,14 +183,14 @@ class PageTest(unittest.TestCase):
         """Waits until the page has drawn what has changed."""
         self.evaluate("new Promise(done => requestAnimationFrame(() => setTimeout(done)))")
 
-    def open(self):
-        self.send("Page.navigate", url=f"http://127.0.0.1:{self._server.server_port}/")
+    def open(self, fragment=""):
+        self.send("Page.navigate", url=f"http://127.0.0.1:{self._server.server_port}/{fragment}")
         self.wait_for("document.querySelector('.ring')")
 
-    def open_with_slow_disk(self):
+    def open_with_slow_disk(self, fragment=""):
         """Opens the page, which can't read its shelf or recover any work until `release_disk`."""
         added = self.send("Page.addScriptToEvaluateOnNewDocument", source=HOLD_DATABASES)
-        self.open()
+        self.open(fragment)
         self.send("Page.removeScriptToEvaluateOnNewDocument", **added)
 
     def release_disk(self):
@@ -183,6 +211,29 @@ class PageTest(unittest.TestCase):
 
     def wait_for_song(self, song):
         self.wait_for(f"document.querySelector('.details input').value == {json.dumps(song)}")
+
+    def rename(self, name):
+        field = "document.querySelector('.details input')"
+        self.evaluate(f"{field}.focus(); {field}.select()")
+        self.send("Input.insertText", text=name)
+
+    def add_to_set(self):
+        """Adds the editor's tune, and ends in "Your set" once it's there."""
+        entries = "document.querySelectorAll('.entry').length"
+        self.click("Your set")
+        before = self.evaluate(entries)
+        self.click("Challenge a friend", "Add to the set", "Your set")
+        self.wait_for(f"{entries} == {before + 1}")
+
+    def add_longest_set(self):
+        """On a first visit, adds ten tunes of 48 notes, and returns their names."""
+        names = ["曲" * 59 + last for last in "一二三四五六七八九十"]
+        self.click("Write a tune", *["C4"] * 34)
+        for name in names:
+            self.click("Write a tune")
+            self.rename(name)
+            self.add_to_set()
+        return names
 
     def slide(self, cue, percent):
         self.evaluate(f"""{{

@@ -4,21 +4,10 @@
 import time
 import unittest
 
-from chromium import PageTest
+from chromium import FINISH_WRITES, PageTest
 
 # A link has all that the player makes: the tune, its name, its decoys and its reveal.
 LINK = "document.querySelector('a.button')?.hash"
-
-# A transaction waits for the ones before it, so a slow machine has time for a write that's begun.
-FINISH_WRITES = """(async () => {
-    for (const { name } of await indexedDB.databases()) {
-        const opening = indexedDB.open(name)
-        await new Promise(done => (opening.onsuccess = done))
-        const last = opening.result.transaction(opening.result.objectStoreNames, "readwrite")
-        await new Promise(done => (last.oncomplete = done))
-        opening.result.close()
-    }
-})()"""
 
 
 class CrashTest(PageTest):

@@ -3,7 +3,7 @@
 
 import unittest
 
-from chromium import PageTest
+from chromium import REFUSE_STORAGE, PageTest
 
 SHELF = "[...document.querySelectorAll('.shelved')].map(it => it.textContent)"
 
@@ -74,13 +74,7 @@ class ShelfTest(PageTest):
 
 
 class NoStorageTest(PageTest):
-    first_script = """
-        const refuse = () => { throw new DOMException("Access is denied", "SecurityError") }
-        for (const name of ["localStorage", "sessionStorage"]) {
-            Object.defineProperty(window, name, { get: refuse })
-        }
-        IDBFactory.prototype.open = refuse
-    """
+    first_script = REFUSE_STORAGE
 
     def test_a_browser_that_saves_nothing_has_a_shelf_until_the_page_is_left(self):
         self.open()
