@@ -17,7 +17,15 @@ table Phase | heading: Str                | advice: Str                         
 const report_every_ms = 250
 
 // `listened` is how far the round has got, by what `on.listen` has reported here or in other tabs.
-pub view Game(puzzle: Puzzle, round: Round, listened: Int = 0, cost_of_giving_up: Str = "", on.listen: Int, on.guess: Guess, on.give_up: Int) {
+pub view Game(
+  puzzle: Puzzle,
+  round: Round,
+  listened: Int = 0,
+  cost_of_giving_up: Str = "",
+  on.listen: Int,
+  on.guess: Guess,
+  on.give_up: Int,
+) {
   var has_started = false
   var unsent_guess = ""
   live weave = Weave(puzzle.tune, puzzle.seed)

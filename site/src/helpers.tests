@@ -52,7 +52,9 @@ pub fn add_three_songs(tab: BrowserTab) -> List<Text> {
   click_all(tab, ["Challenge a friend", "Add to the set"])
   jacques = copied_code(tab)
 
-  click_all(tab, ["Write a tune", "Ode to Joy", "Listen", "New decoys", "bell", "Challenge a friend"])
+  click_all(tab, [
+    "Write a tune", "Ode to Joy", "Listen", "New decoys", "bell", "Challenge a friend",
+  ])
   tab.type("Length of the reveal", "20")
   tab.click("Add to the set")
   joy = copied_code(tab)
@@ -65,7 +67,10 @@ pub fn add_three_songs(tab: BrowserTab) -> List<Text> {
 
 // The puzzles that `add_three_songs` adds.
 pub fn three_songs() -> List<Puzzle> {
-  [puzzle_of(:jacques, 1, :pluck, 45), puzzle_of(:joy, 2, :bell, 20), puzzle_of(:bells, 2, :reed, 60)]
+  [
+    puzzle_of(:jacques, 1, :pluck, 45), puzzle_of(:joy, 2, :bell, 20),
+    puzzle_of(:bells, 2, :reed, 60),
+  ]
 }
 
 fn puzzle_of(song: Song, seed: u16, instrument: Instrument, seconds: Int) -> Puzzle {

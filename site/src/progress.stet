@@ -76,6 +76,20 @@ pub fn Progress.play(edit self, place: Place, move: Move, puzzles: [Puzzle]) {
     @passed == before.passed
   }
 
+  // In the round that's being played, a guess or giving up always counts, and the right name is
+  // that round's own.
+  claim if place == before.place()
+      and place.round < puzzles.size
+      and before.current.outcome is none {
+    match move {
+      :guess(guess) if not guess.name.is_blank() => @current.outcome == :solved(guess.time)
+        or (guess.name != puzzles[place.round].title
+          and @current.misses == before.current.misses + [guess])
+      :give_up(time) => @current.outcome == :gave_up(time)
+      else => @current == before.current
+    }
+  }
+
   if place != @place() { return }
   puzzle = puzzles.get(place.round) else return
   match move {

@@ -79,6 +79,12 @@ spec fn spells_ramp(bytes: [u8], at: Int, ramp: Ramp) -> Bool {
     and bytes[at + 2] == (if ramp.is_used { 1 } else { 0 })
 }
 
+pub spec fn is_code_of(code: [u8], puzzle: Puzzle) -> Bool {
+  opaque
+
+  not code.has('.') and codec.from_base64(code) is some(bytes) and spells(bytes, puzzle)
+}
+
 // The friend gets just the tune, seed and reveal that the player sent.
 pub proof fn comes_back(puzzle: Puzzle) { claim Puzzle.from_code(puzzle.code()) == puzzle }
 
@@ -89,7 +95,12 @@ pub proof fn is_refused_when_cut(puzzle: Puzzle, kept: Size) {
 }
 
 // The code keeps the answer from a glance, and no more than that.
-pub fn Puzzle.code(self) -> Text { codec.base64_url(@bytes()) }
+pub fn Puzzle.code(self) -> Text {
+  claim is_code_of(result, self)
+  claim not result.has('.') and result.size < 450
+
+  codec.base64_url(@bytes())
+}
 
 fn Puzzle.bytes(self) -> List<u8> {
   claim spells(result, self)
@@ -120,9 +131,16 @@ fn Puzzle.bytes(self) -> List<u8> {
 
 // Returns none if the code is damaged.
 pub fn Puzzle.from_code(code: Str) -> Puzzle? {
+  claim if code.size < 4 or code.has('.') { result is none }
+  claim every sent: Puzzle {
+    if is_code_of(code, sent) { result == sent }
+  }
+
   claim never panics
   claim terminates
 
+  // Only a set's code has dots.
+  if code.has('.') { return none }
   read_puzzle(try codec.from_base64(code))
 }
 

@@ -33,7 +33,7 @@ pub view Scoreboard(link: SetLink, scores: Scores) {
   fn copy_result() {
     code = SetLink { ..link, to_beat: scores.total }.code()
     controls.copy_text(
-      "I found {scores.found()} of {scores.lines.size} hidden tunes, and scored {score_text(scores.total)}. Can you beat it? {link_to(code)}",
+      "I found {scores.found()} of {scores.lines.size} hidden tunes, and scored {score_text(scores.total)}. Can you beat it? {link_to(code)}"
     )
   }
 

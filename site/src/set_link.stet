@@ -1,8 +1,8 @@
 // A set of puzzles, and how it's packed into a link.
 import codec
-import crc
 import sha256
-import ./puzzle { Puzzle }
+import ./puzzle { Puzzle, is_code_of }
+import ./seal { is_changed_at, is_cut, sealed, unsealed }
 import ./tune_set { fewest_tunes, most_tunes }
 
 // `to_beat` is a friend's total, in tenths of a second.
@@ -18,43 +18,85 @@ pub fn SetLink.of(puzzles: [Puzzle], to_beat: Size? = none) -> SetLink? {
   SetLink { puzzles, to_beat }
 }
 
-// A code is a seal and then a body, as in "set.CHECK.1377.PUZZLE.PUZZLE". The body has the score to
-// beat or "new", and then the code of each puzzle's own link.
-pub fn SetLink.code(self) -> Text {
-  var body = if @to_beat is some(score) { "{score}" } else { "new" }
-  for puzzle in @puzzles { body.add(".{puzzle.code()}") }
-  seal_of(body) + body
+// The friend gets just the puzzles that were sent, in their order, and the score to beat.
+pub proof fn comes_back(link: SetLink) { claim SetLink.from_code(link.code()) == link }
+
+// A link that's cut short, or has one wrong character, opens neither as a set nor as a single tune.
+pub proof fn is_refused_when_damaged(link: SetLink, code: Str, at: Size) {
+  require is_cut(code, link.code()) or is_changed_at(code, link.code(), at)
+  claim SetLink.from_code(code) is none
+  claim Puzzle.from_code(code) is none
+
+  if is_cut(code, link.code()) {
+    seal.shows_a_cut(link.body(), code)
+  } else {
+    seal.shows_a_change(link.body(), code, at)
+  }
 }
 
-// Links share their progress just when they have the same puzzles in the same order.
-pub fn SetLink.progress_id(self) -> Text {
-  codec.base64_url(sha256.sha256(SetLink { puzzles: @puzzles }.code()))
+pub fn SetLink.code(self) -> Text { sealed(@body()) }
+
+// A body is the score to beat or "new", and then the code of each puzzle's own link, with dots
+// between.
+spec fn spells(body: Str, link: SetLink) -> Bool {
+  parts = body.bytes.parts('.')
+  parts.size == link.puzzles.size + 1
+    and parts[0] == score_part(link.to_beat).bytes
+    and every at, sent in link.puzzles { is_code_of(parts[at + 1], sent) }
 }
 
-// The body's size shows up any cut, and its CRC any wrong character. A single tune's code has no
-// dots, so with two of them here, one wrong character can't make this pass for one.
-fn seal_of(body: [u8]) -> Text {
-  claim result.size == seal_size
+fn SetLink.body(self) -> Text {
+  claim result.size < 65_536 and spells(result, self)
 
-  var check = List<u8>()
-  check.put_be32(crc.crc32(0, body))
-  check.put_be16(u16.wrap(body.size))
-  "set.{codec.base64_url(check)}."
+  var body = score_part(@to_beat)
+  for at, sent in @puzzles {
+    invariant body.size <= 500 * (at + 1)
+    invariant body.bytes.parts('.').size == at + 1
+    invariant body.bytes.parts('.')[0] == score_part(@to_beat).bytes
+    invariant every done in 0..at { is_code_of(body.bytes.parts('.')[done + 1], @puzzles[done]) }
+
+    code = sent.code()
+    prove is_code_of(code, sent)
+    proof parts_join(body, '.', code)
+    body.add(".{code}")
+  }
+
+  body
 }
 
-const seal_size = 13
+fn score_part(to_beat: Size?) -> Text {
+  if to_beat is some(score) { "{score}" } else { "new" }
+}
 
 // Returns none if the code is damaged, or isn't a set's.
 pub fn SetLink.from_code(code: Str) -> SetLink? {
   claim never panics
   claim terminates
+  claim if unsealed(code) is none { result is none }
+  claim every sent: SetLink {
+    if unsealed(code) is some(body) and spells(body, sent) { result == sent }
+  }
 
-  if code.size < seal_size { return none }
-  body = code.bytes[seal_size..]
-  if code.bytes[..seal_size] != seal_of(body).bytes { return none }
+  read_parts((try unsealed(code)).split('.').list())
+}
 
-  (score, codes) = (try body.utf8()).cut('.')
+fn read_parts(parts: [Str]) -> SetLink? {
+  claim every sent: SetLink {
+    if parts.size == sent.puzzles.size + 1
+        and parts[0] == score_part(sent.to_beat)
+        and (every at, one in sent.puzzles { is_code_of(parts[at + 1], one) }) {
+      result == sent
+    }
+  }
+
+  score = try parts.first()
   var puzzles = List<Puzzle>()
-  for puzzle_code in (try codes).split('.') { puzzles.push(try Puzzle.from_code(puzzle_code)) }
-  SetLink.of(puzzles, to_beat: if score == "new" { none } else { try Size.of(try score.to_int()) })
+  for part in parts[1..] { puzzles.push(try Puzzle.from_code(part)) }
+  to_beat = if score == "new" { none } else { try Size.of(try score.to_int()) }
+  SetLink.of(puzzles, to_beat: to_beat)
+}
+
+// Links share their progress just when they have the same puzzles in the same order.
+pub fn SetLink.progress_id(self) -> Text {
+  codec.base64_url(sha256.sha256(SetLink { puzzles: @puzzles }.code()))
 }

@@ -46,8 +46,8 @@ test "a set's code with any one character changed, dropped or doubled is refused
 test "a well sealed code is refused if it has too few tunes, too many, or a score that isn't one" {
   tune = ".{three_songs()[0].code()}"
   ten = "new{tune.repeat(10)}"
-  expect SetLink.from_code(seal_of(ten) + ten) is not none
+  expect SetLink.from_code(sealed(ten)) is not none
   for body in ["", "new{tune}", ten + tune, ten + ".", "-1{tune}{tune}", "x{tune}{tune}"] {
-    expect is_refused(seal_of(body) + body)
+    expect is_refused(sealed(body))
   }
 }

@@ -24,13 +24,14 @@ pub type Addition = added | replaced | name_is_taken | full
 pub fn TuneSet.add(edit self, puzzle: Puzzle, may_replace: Bool) -> Addition {
   spec before = old @puzzles
   spec is_taken = any other in before { other.title == puzzle.title }
-  claim result == if is_taken {
-    if may_replace { :replaced } else { :name_is_taken }
-  } else if before.size < 10 {
-    :added
-  } else {
-    :full
-  }
+  claim result
+    == if is_taken {
+      if may_replace { :replaced } else { :name_is_taken }
+    } else if before.size < 10 {
+      :added
+    } else {
+      :full
+    }
 
   claim match result {
     :added => @puzzles == before + [puzzle]
@@ -69,7 +70,9 @@ pub fn TuneSet.move(edit self, title: Str, to: Size) {
 pub fn TuneSet.remove(edit self, title: Str) {
   spec before = old @puzzles
   claim if not before.any(puzzle => puzzle.title == title) { @puzzles == before }
-  claim every at, puzzle in before { if puzzle.title == title { @puzzles == before.without(at) } }
+  claim every at, puzzle in before {
+    if puzzle.title == title { @puzzles == before.without(at) }
+  }
 
   _ = @puzzles.remove(@find(title) else return)
 }
