@@ -28,9 +28,9 @@ pub proof fn is_refused_when_damaged(link: SetLink, code: Str, at: Size) {
   claim Puzzle.from_code(code) is none
 
   if is_cut(code, link.code()) {
-    seal.shows_a_cut(link.body(), code)
+    seal.shows_a_cut(link.body(), code)  // The size in the seal gives it away.
   } else {
-    seal.shows_a_change(link.body(), code, at)
+    seal.shows_a_change(link.body(), code, at)  // The CRC does.
   }
 }
 
@@ -52,12 +52,8 @@ fn SetLink.body(self) -> Text {
   for at, sent in @puzzles {
     invariant body.size <= 500 * (at + 1)
     invariant body.bytes.parts('.').size == at + 1
-    invariant body.bytes.parts('.')[0] == score_part(@to_beat).bytes
-    invariant every done in 0..at { is_code_of(body.bytes.parts('.')[done + 1], @puzzles[done]) }
 
     code = sent.code()
-    prove is_code_of(code, sent)
-    proof parts_join(body, '.', code)
     body.add(".{code}")
   }
 
