@@ -58,8 +58,9 @@ pub fn TuneSet.move(edit self, title: Str, to: Size) {
   claim @puzzles.size == before.size
   claim if not before.any(puzzle => puzzle.title == title) { @puzzles == before }
   claim every from, puzzle in before {
-    if puzzle.title == title and to < before.size {
-      @puzzles[to] == puzzle and @puzzles.without(to) == before.without(from)
+    if puzzle.title == title {
+      @puzzles[min(to, before.size - 1)] == puzzle
+        and @puzzles.without(min(to, before.size - 1)) == before.without(from)
     }
   }
 
