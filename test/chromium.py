@@ -136,6 +136,7 @@ class PageTest(unittest.TestCase):
         os.close(its_output)
         self._commands, self._replies = open(commands, "wb"), open(replies, "rb")
         self._unread, self._last_id, self._session = bytearray(), 0, None
+        self._loads = 0
 
     def _stop_chromium(self):
         self._commands.close()
@@ -151,7 +152,9 @@ class PageTest(unittest.TestCase):
             self.assertTrue(piece, "Chromium has quit")
             self._unread += piece
         message, _, self._unread = self._unread.partition(b"\0")
-        return json.loads(message)
+        message = json.loads(message)
+        self._loads += message.get("method") == "Page.loadEventFired"
+        return message
 
     def send(self, method, **params):
         """Makes a call of the DevTools protocol, and returns its result."""
@@ -185,7 +188,14 @@ class PageTest(unittest.TestCase):
 
     def open(self, fragment=""):
         self.send("Page.navigate", url=f"http://127.0.0.1:{self._server.server_port}/{fragment}")
-        self.wait_for("document.querySelector('.ring')")
+        self.wait_for("document.querySelector('.ring') && document.readyState == 'complete'")
+
+    def reload(self):
+        """Waits for the new page, since Chromium fails a call that the old one leaves unanswered."""
+        before = self._loads
+        self.send("Page.reload")
+        while self._loads == before:
+            self._next_message()
 
     def open_with_slow_disk(self, fragment=""):
         """Opens the page, which can't read its shelf or recover any work until `release_disk`."""

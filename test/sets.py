@@ -92,9 +92,8 @@ class SavingTest(SetTest):
         self.click("Let them play here", "Start")
         self.wait_for(f"{CLOCK} >= '0:02.0'")
         heard = self.seconds_shown()
-        self.evaluate("window.isOld = true")
-        self.send("Page.reload")
-        self.wait_for("!window.isOld && document.querySelector('form input')")
+        self.reload()
+        self.wait_for("document.querySelector('form input')")
         self.assertGreaterEqual(self.seconds_shown(), heard - 1)
 
     def test_no_wrong_guess_is_lost_while_another_window_is_playing(self):
