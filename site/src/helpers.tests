@@ -30,6 +30,15 @@ pub fn starts_heard() -> List<Int> {
   starts.map(start => start - starts[0])
 }
 
+// Presses "From the top" and listens. Returns each sound since, and its start from the first one's.
+pub fn heard_from_the_top(tab: BrowserTab, time: Duration) -> (List<Sound>, List<Int>) {
+  before = Speaker.play.calls.size
+  tab.click("From the top")
+  listen_for(time)
+  calls = Speaker.play.calls[before..]
+  (calls.map(call => call.args.sound), calls.map(call => call.args.at - calls[0].args.at))
+}
+
 // Picks notes out of a mixture, or decoys if `from` is odd.
 pub fn every_other<T: Copy>(items: [T], count: Size, from: Size = 0) -> List<T> {
   List.filled_by(count, at => items[from + 2 * at])

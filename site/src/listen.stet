@@ -2,7 +2,7 @@
 import ./controls { PlayButton }
 import ./picture { picture_of }
 import ./player { player }
-import ./ring { Ring }
+import ./ring { FromTheTop, Ring }
 import ./separation { Destination, concealed }
 import ./sliders { Sliders }
 import ./weave { Weave }
@@ -20,6 +20,7 @@ pub view Listen(weave: Weave, destination: Destination, on.choose: Destination, 
   <div class="stage" class.without-decoys={@is_alone}>
     <Ring picture={picture_of(weave, @looper.apart, destination)} lit={@looper.lit}>
       <PlayButton is_playing={@looper.is_playing} on.click={@looper.toggle()}/>
+      view below() { <FromTheTop on.click={@looper.play_from_the_top()}/> }
     </Ring>
     <section class="panel">
       <hgroup>

@@ -2,6 +2,7 @@
 import widgets/toasts
 import ./mix { sound_at, start_of }
 import ./plan { Plan }
+import ./playhead { Playhead }
 import ./separation { Destination, Separation }
 import ./speaker { Speaker }
 import ./weave { Weave }
@@ -43,12 +44,15 @@ pub helper player(weave: Weave, destination: Destination, course: Course, heard:
   pub var is_playing = false
 
   // How long it has played, in milliseconds, leaving out any pauses.
-  pub live elapsed = max(@played, heard)
+  pub live elapsed = max(@played.time, heard)
 
-  var played = 0
+  var played = Playhead {}
+
+  // How often "From the top" has been pressed since the last pause.
+  var restarts = 0
 
   // A tab whose sound was suspended skips ahead, or it would play with its clock standing still.
-  live is_left_behind = heard - @played > 1000
+  live is_left_behind = heard - @played.time > 1000
 
   var step: Size = 0
 
@@ -58,11 +62,21 @@ pub helper player(weave: Weave, destination: Destination, course: Course, heard:
   pub live apart = separation_at(@elapsed)
 
   pub fn play() {
-    @played = @elapsed
+    @played.time = @elapsed
     @is_playing = wake_speaker()
   }
 
-  pub fn pause() { @is_playing = false }
+  pub fn play_from_the_top() {
+    play()
+    @played = @played.from_the_top()
+    @step = 0
+    @restarts += 1
+  }
+
+  pub fn pause() {
+    @is_playing = false
+    @restarts = 0
+  }
 
   pub fn toggle() {
     if @is_playing { pause() } else { play() }
@@ -70,7 +84,7 @@ pub helper player(weave: Weave, destination: Destination, course: Course, heard:
 
   pub fn stop() {
     pause()
-    @played = 0
+    @played = Playhead {}
   }
 
   fn separation_at(time: Int) -> Separation {
@@ -84,14 +98,16 @@ pub helper player(weave: Weave, destination: Destination, course: Course, heard:
 
   task perform {
     run while @is_playing
-    restart on weave.tune, @is_left_behind
+    restart on weave.tune, @is_left_behind, @restarts
 
     _performance = Performance {}
-    @played = @elapsed
+
+    // A loop that was asked for from the top loses no note, even if another tab moves the clock on.
+    if @restarts > 0 { @played = @played.with_time(@elapsed) } else { @played.time = @elapsed }
     var next: Size = 0
-    while start_of(weave.tune, next) < @elapsed { next += 1 }
+    while start_of(weave.tune, next) < @played.position() { next += 1 }
     @step = next
-    var origin = Speaker.now() + lead_in_ms - @elapsed
+    var origin = Speaker.now() + lead_in_ms - @played.position()
     loop {
       now = Speaker.now()
 
@@ -102,14 +118,17 @@ pub helper player(weave: Weave, destination: Destination, course: Course, heard:
         next += 1
       }
 
-      @played = max(@played, now - origin)
-      while start_of(weave.tune, @step + 1) <= @played { @step += 1 }
+      @played.time = max(@played.time, @played.top + now - origin)
+      while start_of(weave.tune, @step + 1) <= @played.position() { @step += 1 }
       await sleep(20ms)
     }
   }
 
   fn hand_over(due: Size, origin: Int) {
     if course is :tune_alone and due % 2 == 1 { return }
-    play_step(weave, due, separation_at(start_of(weave.tune, due)), destination, origin)
+
+    // A reveal goes by the clock, wherever the loop is.
+    time = @played.top + start_of(weave.tune, due)
+    play_step(weave, due, separation_at(time), destination, origin)
   }
 }

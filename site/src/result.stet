@@ -4,7 +4,7 @@ import ./picture { picture_of }
 import ./plan { clock_text }
 import ./player { Course, player }
 import ./puzzle { Puzzle }
-import ./ring { Ring }
+import ./ring { FromTheTop, Ring }
 import ./round { Outcome, Round }
 import ./separation { Cue, concealed, describe }
 import ./weave { Weave }
@@ -35,6 +35,7 @@ pub view Result(puzzle: Puzzle, round: Round, outcome: Outcome, children: view()
   <div class="stage" class.without-decoys={@replay == :alone}>
     <Ring picture={picture_of(@weave, @looper.apart, puzzle.destination)} lit={@looper.lit}>
       <PlayButton is_playing={@looper.is_playing} on.click={@looper.toggle()}/>
+      view below() { <FromTheTop on.click={@looper.play_from_the_top()}/> }
     </Ring>
     <section class="panel">
       <h2 tabindex="-1" autofocus>

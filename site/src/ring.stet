@@ -10,8 +10,9 @@ const widest_twist = 50.0
 const narrowest_twist = 8.0
 const bead_size = 13.0
 
-// `lit` is the step of the loop that's being heard. The children go in the middle of the ring.
-pub view Ring(picture: Picture, lit: Int?, children: view()) {
+// `lit` is the step of the loop that's being heard. The children go in the middle of the ring, and
+// `below` is for `FromTheTop`.
+pub view Ring(picture: Picture, lit: Int?, children: view(), below: view()) {
   live description = if picture.openness == 0 {
     "A braid of {2 * picture.tune.lifts.size} beads that all look alike"
   } else {
@@ -28,7 +29,12 @@ pub view Ring(picture: Picture, lit: Int?, children: view()) {
       </g>
     </svg>
     <div class="hub">children()</div>
+    below()
   </div>
+}
+
+pub view FromTheTop(...button) {
+  <div class="from-the-top"><button type="button" class="small" ...>"From the top"</button></div>
 }
 
 view Loop(strand: Strand, first_step: Int, openness: Percent, lit: Int?) {

@@ -1,0 +1,148 @@
+import test_tabs { BrowserTab, css, open_tab, wait }
+import ./helpers {
+  FakeSpeaker, add_three_songs, click_all, copied_code, every_other, heard_from_the_top,
+  jacques_pitches, listen_for, sounds_heard,
+}
+import ./mix { Sound }
+import ./speaker { Speaker }
+
+with test_tabs, Speaker = FakeSpeaker {}
+
+const joy_link = "/#AAEAAAEtKGQBHlABFEYAtA9ZWWFxcWFZSTk5SVlaSEtPZGUgdG8gSm95AQ"
+
+fn pitches_of(sounds: [Sound]) -> List<Int> { sounds.map(sound => sound.pitch) }
+
+fn is_top_bead_lit(tab: BrowserTab) -> Bool {
+  tab.count(css(".lit")) == 1 and tab.count(css(".tune g:first-of-type .lit")) == 1
+}
+
+test "after a pause, From the top plays from the first note, and goes round as usual" {
+  tab = open_tab("/")
+  tab.click("Play")
+  listen_for(2s)
+  tab.click("Pause")
+  (sounds, starts) = heard_from_the_top(tab, 6s)
+  expect tab.is_visible("Pause")
+  expect pitches_of(sounds[..7]) == [65, 70, 67, 72, 69, 70, 65]
+  expect starts[..7] == [0, 176, 352, 529, 705, 882, 1058]
+  expect pitches_of(every_other(sounds, 14)) == jacques_pitches
+  expect starts[28] == 5647 and sounds[28..30] == sounds[..2]
+}
+
+test "the top bead is the first to light, and the next follows when it sounds" {
+  tab = open_tab("/")
+  tab.click("Play")
+  listen_for(2s)
+  if each(false, true) { tab.click("Pause") }
+  tab.click("From the top")
+  expect is_top_bead_lit(tab)
+
+  // The page sees the fake's clock one wait late. So it's 140 ms into the loop here, and then 240.
+  listen_for(300ms)
+  expect is_top_bead_lit(tab)
+  listen_for(100ms)
+  expect tab.count(css(".decoys g:first-of-type .lit")) == 1
+}
+
+test "each press stops what was sounding, and starts again" {
+  tab = open_tab("/")
+  for presses, time in [2s, 1s, 1s] {
+    (sounds, starts) = heard_from_the_top(tab, time)
+    expect Speaker.hush.calls.size == presses
+    expect pitches_of(sounds[..7]) == [65, 70, 67, 72, 69, 70, 65]
+    expect starts == List.filled_by(sounds.size, step => step * 30_000 / 170)
+  }
+}
+
+test "a second press before the first note has ended starts again too" {
+  tab = open_tab("/")
+  tab.click("From the top")
+  wait(each(0ms, 50ms, 100ms))
+  (sounds, starts) = heard_from_the_top(tab, 1s)
+  expect Speaker.hush.calls.size == 1
+  expect pitches_of(sounds[..3]) == [65, 70, 67] and starts[..3] == [0, 176, 352]
+}
+
+test "the sliders, their choices and Tune alone stay as they are" {
+  tab = open_tab("/")
+  tab.type("Pitch", "50")
+  tab.type("Position", "100")
+  tab.click("Play")
+  listen_for(2s)
+  (mixed, _) = heard_from_the_top(tab, 1s)
+  expect mixed[..6].map(sound => (sound.pitch, sound.pan))
+    == [(65, 0), (82, 100), (67, 0), (84, 100), (69, 0), (82, 100)]
+  expect tab.value("Pitch") == "50" and tab.value("Position") == "100"
+  expect tab.texts(css(`[aria-pressed="true"]`)) == ["higher", "pluck", "right"]
+
+  tab.click("Tune alone")
+  (alone, starts) = heard_from_the_top(tab, 1s)
+  expect pitches_of(alone[..4]) == [65, 67, 69, 65] and starts[..4] == [0, 352, 705, 1058]
+  expect tab.is_checked("Tune alone")
+}
+
+test "Play still goes on from where the sound last stopped" {
+  tab = open_tab("/")
+  tab.click("Play")
+  listen_for(3s)
+
+  // The third note sounds from 705 to 882 ms, and the page is then at 740.
+  _ = heard_from_the_top(tab, 900ms)
+  tab.click("Pause")
+  before = sounds_heard().size
+  tab.click("Play")
+  listen_for(1s)
+  expect pitches_of(sounds_heard()[before..][..2]) == [70, 65]
+}
+
+test "the work, the shelf, the set and the links stay as they were, and a preview keeps Rewind" {
+  set_time_limit(120s)
+  tab = open_tab("/")
+  _ = add_three_songs(tab)
+  click_all(tab, ["Write a tune", "C4", "Ode to Joy", "Your set"])
+  set_link = copied_code(tab)
+  tab.click("Challenge a friend")
+  link = copied_code(tab)
+  saved = tab.stored_keys(:unsent).map(key => (key, tab.stored(:unsent, key)))
+  expect saved.size == 2
+
+  tab.click("Listen")
+  for _ in 0..2 { _ = heard_from_the_top(tab, 500ms) }
+  click_all(tab, ["Challenge a friend", "Play"])
+  listen_for(500ms)
+  expect tab.is_visible("Rewind") and not tab.is_visible("From the top")
+  expect copied_code(tab) == link
+  tab.click("Your set")
+  expect copied_code(tab) == set_link
+  tab.click("Write a tune")
+  expect tab.texts(css(".shelved")) == ["Jingle Bells 12 notes"]
+  expect not tab.is_visible("From the top")
+  expect tab.stored_keys(:unsent).map(key => (key, tab.stored(:unsent, key))) == saved
+}
+
+test "on a round's result, the way of hearing it stays chosen" {
+  tab = open_tab(joy_link)
+  click_all(tab, ["Start", "I know it!", "Show me the answer"])
+  (choice, stride) = each(("Alone", 1), ("Hidden", 2), ("As you stopped it", 2))
+  tab.click(choice)
+  listen_for(2s)
+  (sounds, starts) = heard_from_the_top(tab, 1s)
+  expect List.filled_by(4, at => (sounds[stride * at].pitch, starts[stride * at]))
+    == [(71, 0), (71, 333), (72, 666), (74, 1000)]
+  expect tab.texts(css(`[aria-pressed="true"]`)) == [choice]
+}
+
+test "a browser with no sound says so, and stays paused" {
+  tab = open_tab("/")
+  Speaker.wake.answer_next(false)
+  tab.click("From the top")
+  expect tab.is_visible("This browser can’t make sound.") and tab.is_visible("Play")
+}
+
+test "From the top comes just after the big button, and keeps the focus for another press" {
+  tab = open_tab("/")
+  tab.focus("Play")
+  for key in ["tab", "enter", "enter"] { tab.press(key) }
+  expect tab.is_focused("From the top") and tab.is_visible("Pause")
+  expect Speaker.hush.calls.size == 1
+}
