@@ -3,7 +3,7 @@ import ./picture { picture_of }
 import ./plan { clock_text }
 import ./player { player }
 import ./puzzle { Puzzle }
-import ./ring { Ring }
+import ./ring { FromTheTop, Ring }
 import ./round { Guess, Round, penalty_seconds }
 import ./weave { Weave }
 
@@ -54,6 +54,9 @@ pub view Game(
       <button class="round buzzer" class.primary={@phase != :naming} on.click={start_or_stop()}>
         {@phase.button}
       </button>
+      view below() {
+        <FromTheTop is_offered={@phase != :ready} on.click={@clock.play_from_the_top()}/>
+      }
     </Ring>
     <section class="panel">
       <p class="clock" role="timer">{clock_text(round.with_penalties(@clock.elapsed))}</p>

@@ -99,11 +99,15 @@ pub fn set_address(to_beat: Size? = none) -> Text {
 }
 
 // The clock starts 60 ms after the press, and the page sees the fake's clock one wait late.
+pub fn catch_up(more: Duration = 0ms) {
+  wait(more + 60ms)
+  wait(20ms)
+}
+
 pub fn listen(tab: BrowserTab, time: Duration) {
   tab.click(if tab.is_visible(start()) { "Start" } else { "Keep listening" })
   listen_for(time)
-  wait(Duration.from_ms(time.ms() % 100 + 60))
-  wait(20ms)
+  catch_up(Duration.from_ms(time.ms() % 100))
 }
 
 pub fn stop_after(tab: BrowserTab, time: Duration) {

@@ -1,5 +1,5 @@
 import random
-import test_tabs { open_tab }
+import test_tabs { BrowserTab, css, open_tab, role }
 import ./helpers { FakeSpeaker, listen_for }
 import ./mix { Sound }
 import ./plan { Ramp }
@@ -69,10 +69,47 @@ test "a friend hears a puzzle in order and in time, however often they stop the 
   }
 }
 
-fn is_played_from(first: Size, handed: [(Sound, Int)], puzzle: Puzzle, weave: Weave) -> Bool {
+// The page's clock, in milliseconds.
+fn time_in(tab: BrowserTab) -> Int {
+  (tab.attribute(css("progress"), "value") else "").to_int() else panic("the bar has a value")
+}
+
+test "each press of From the top plays from the first note, with the reveal where the clock is" {
+  set_time_limit(120s)
+  var rng = random.new(each(0..6))
+  puzzle = random_puzzle(edit rng)
+  weave = Weave(puzzle.tune, puzzle.seed)
+  tab = open_tab("/#{puzzle.code()}")
+  for at in 0..6 {
+    is_from_the_top = at > 0 and (at % 2 == 1 or rng.below(2) == 0)
+    if at > 0 and (not is_from_the_top or rng.below(2) == 0) { tab.click("I know it!") }
+    (before, clock) = (Speaker.play.calls.size, time_in(tab))
+    tab.click(if is_from_the_top { role(:button, "From the top") } else { css(".buzzer") })
+    expect time_in(tab) == clock
+    time = 100 * rng.between(2, 30)
+    listen_for(Duration.from_ms(time))
+    if is_from_the_top {
+      handed = Speaker.play.calls[before..].map(call => (call.args.sound, call.args.at))
+      expect is_played_from(0, handed, puzzle, weave, top: clock)
+      expect start_of(puzzle.tune, handed.size) >= time
+    }
+
+    // Either way, the clock goes on from 60 ms after the press.
+    expect 0 <= clock + time - 60 - time_in(tab) <= clock_lag_ms
+  }
+}
+
+// `top` is what the clock read when the loop started.
+fn is_played_from(
+  first: Size,
+  handed: [(Sound, Int)],
+  puzzle: Puzzle,
+  weave: Weave,
+  top: Int = 0,
+) -> Bool {
   for count, (sound, start) in handed {
     due = start_of(puzzle.tune, first + count)
-    apart = puzzle.plan.separation_at(due)
+    apart = puzzle.plan.separation_at(top + due)
     if sound != sound_at(weave, first + count, apart, puzzle.destination) { return false }
     if start - handed[0].1 != due - start_of(puzzle.tune, first) { return false }
   }

@@ -1,7 +1,7 @@
 import test_tabs { BrowserTab, css, open_tab, wait }
 import ./helpers {
-  FakeSpeaker, add_three_songs, click_all, copied_code, every_other, heard_from_the_top,
-  jacques_pitches, listen_for, sounds_heard,
+  FakeSpeaker, add_three_songs, catch_up, click_all, clock_in, copied_code, every_other, guess,
+  heard_from_the_top, jacques_pitches, listen_for, set_address, sounds_heard, stop_after,
 }
 import ./mix { Sound }
 import ./speaker { Speaker }
@@ -145,4 +145,66 @@ test "From the top comes just after the big button, and keeps the focus for anot
   for key in ["tab", "enter", "enter"] { tab.press(key) }
   expect tab.is_focused("From the top") and tab.is_visible("Pause")
   expect Speaker.hush.calls.size == 1
+}
+
+test "in a round it's another way to keep listening, with no penalty and no time gained" {
+  tab = open_tab(joy_link)
+  stop_after(tab, 3s)
+  tab.type("Its name", "Ode to")
+  expect clock_in(tab) == "0:03.0"
+
+  for clock in ["0:04.0", "0:05.0"] {
+    (sounds, starts) = heard_from_the_top(tab, 1s)
+    catch_up()
+    expect pitches_of(every_other(sounds, 4)) == [71, 71, 72, 74]
+    expect every_other(starts, 4) == [0, 333, 666, 1000] and clock_in(tab) == clock
+  }
+
+  tab.click("I know it!")
+  before = sounds_heard().size
+  listen_for(1s)
+  expect Speaker.hush.calls.size == 3 and sounds_heard().size == before
+  expect tab.value("Its name") == "Ode to"
+  guess(tab, "Ode to Joy")
+  expect clock_in(tab) == "0:05.0" and tab.is_visible("Copy my time")
+}
+
+test "the reveal goes on from where it was, in the sound and the picture" {
+  set_time_limit(120s)
+  tab = open_tab(joy_link)
+  stop_after(tab, 16s)
+  picture = tab.attribute(css(".decoys path:first-of-type"), "d")
+  before = sounds_heard().size
+  tab.click("From the top")
+  expect tab.attribute(css(".decoys path:first-of-type"), "d") == picture
+  listen_for(1s)
+
+  // Tone moves from 13.5 to 36 seconds, and these decoys start at 16.17, 16.5 and 16.83.
+  expect every_other(sounds_heard(), 3, from: before + 1).map(decoy => decoy.tone)
+    == [:blend(:pluck, 11), :blend(:pluck, 13), :blend(:pluck, 14)]
+}
+
+test "on a phone, a round has it only once it's been started, and the scoreboard never does" {
+  set_time_limit(120s)
+  is_set = each(false, true)
+  tab = open_tab(if is_set { set_address() } else { joy_link })
+  tab.resize(360, 740)
+  ways_on: List<Str> = if is_set { ["Next tune", "Next tune", "See my score"] } else { [""] }
+  for way_on in ways_on {
+    expect not tab.is_visible("From the top")
+    panel = tab.bounding_box(css(".panel")).y - tab.bounding_box(css(".buzzer")).y
+    for control in ["Start", "I know it!", "From the top", "I know it!"] {
+      tab.click(control)
+      expect tab.is_visible("From the top") and not tab.overflows_horizontally(css("html"))
+      expect tab.bounding_box(css(".panel")).y - tab.bounding_box(css(".buzzer")).y == panel
+    }
+
+    tab.click("Show me the answer")
+    expect tab.is_visible("From the top") and not tab.overflows_horizontally(css("html"))
+    if is_set { tab.click(way_on) }
+  }
+
+  if is_set {
+    expect tab.is_visible("Copy my result") and not tab.is_visible("From the top")
+  }
 }

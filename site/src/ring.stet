@@ -33,8 +33,11 @@ pub view Ring(picture: Picture, lit: Int?, children: view(), below: view()) {
   </div>
 }
 
-pub view FromTheTop(...button) {
-  <div class="from-the-top"><button type="button" class="small" ...>"From the top"</button></div>
+// Its room is kept until it's offered, so that the big button doesn't move then.
+pub view FromTheTop(is_offered: Bool = true, ...button) {
+  <div class="from-the-top">
+    if is_offered { <button type="button" class="small" ...>"From the top"</button> }
+  </div>
 }
 
 view Loop(strand: Strand, first_step: Int, openness: Percent, lit: Int?) {
