@@ -2,6 +2,7 @@
 import ./picture { picture_of }
 import ./plan { clock_text }
 import ./player { player }
+import ./playhead { Playhead }
 import ./puzzle { Puzzle }
 import ./ring { FromTheTop, Ring }
 import ./round { Guess, Round, penalty_seconds }
@@ -20,9 +21,9 @@ const report_every_ms = 250
 pub view Game(
   puzzle: Puzzle,
   round: Round,
-  listened: Int = 0,
+  listened: Playhead = Playhead {},
   cost_of_giving_up: Str = "",
-  on.listen: Int,
+  on.listen: Playhead,
   on.guess: Guess,
   on.give_up: Int,
 ) {
@@ -32,16 +33,16 @@ pub view Game(
   live clock = player(@weave, puzzle.destination, :revealing(puzzle.plan), heard: listened)
   live phase: Phase = if @clock.is_playing {
     :listening
-  } else if @has_started or listened > 0 or not round.misses.is_empty() {
+  } else if @has_started or listened.time > 0 or not round.misses.is_empty() {
     :naming
   } else {
     :ready
   }
 
   task report_listening {
-    restart on @clock.elapsed / report_every_ms, @clock.is_playing
+    restart on @clock.elapsed / report_every_ms, @clock.is_playing, @clock.playhead.top
 
-    on.listen(@clock.elapsed)
+    on.listen(@clock.playhead)
   }
 
   fn start_or_stop() {

@@ -40,11 +40,18 @@ fn play_step(weave: Weave, step: Size, apart: Separation, destination: Destinati
 
 // `heard` is how far the loop has been played before a reload, or in another tab. It goes on from
 // there.
-pub helper player(weave: Weave, destination: Destination, course: Course, heard: Int = 0) {
+pub helper player(
+  weave: Weave,
+  destination: Destination,
+  course: Course,
+  heard: Playhead = Playhead {},
+) {
   pub var is_playing = false
 
+  pub live playhead = max(@played, heard)
+
   // How long it has played, in milliseconds, leaving out any pauses.
-  pub live elapsed = max(@played.time, heard)
+  pub live elapsed = @playhead.time
 
   var played = Playhead {}
 
@@ -52,7 +59,7 @@ pub helper player(weave: Weave, destination: Destination, course: Course, heard:
   var restarts = 0
 
   // A tab whose sound was suspended skips ahead, or it would play with its clock standing still.
-  live is_left_behind = heard - @played.time > 1000
+  live is_left_behind = heard.time - @played.time > 1000
 
   var step: Size = 0
 
@@ -62,7 +69,7 @@ pub helper player(weave: Weave, destination: Destination, course: Course, heard:
   pub live apart = separation_at(@elapsed)
 
   pub fn play() {
-    @played.time = @elapsed
+    @played = @playhead
     @is_playing = wake_speaker()
   }
 
@@ -103,7 +110,7 @@ pub helper player(weave: Weave, destination: Destination, course: Course, heard:
     _performance = Performance {}
 
     // A loop that was asked for from the top loses no note, even if another tab moves the clock on.
-    if @restarts > 0 { @played = @played.with_time(@elapsed) } else { @played.time = @elapsed }
+    @played = if @restarts > 0 { @played.with_time(@elapsed) } else { @playhead }
     var next: Size = 0
     while start_of(weave.tune, next) < @played.position() { next += 1 }
     @step = next

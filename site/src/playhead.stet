@@ -4,6 +4,9 @@
 // when the loop last started from its first note. Both are in milliseconds.
 pub data Playhead { time: Int = 0, top: Int = 0 }
 
+// The greater is the later, since the clock never goes back and a press sets `top` from it.
+pub Playhead is Ordered
+
 // How far the loop has got from its first note, as `start_of` counts.
 pub fn Playhead.position(self) -> Int {
   claim result == @time - @top

@@ -1,5 +1,6 @@
 // How far a friend has got in a set.
 import json { Json }
+import ./playhead { Playhead }
 import ./puzzle { Puzzle }
 import ./round { Guess, Round }
 
@@ -7,18 +8,29 @@ import ./round { Guess, Round }
 pub data Place { attempt: Int = 0, round: Size = 0 }
 Place is Json
 
-// How long the latest round has been listened to, in milliseconds.
-pub data Listening { place: Place = Place {}, time: Int = 0 }
+// How far the latest round has been listened to. `time` and `top` are as in a Playhead.
+pub data Listening { place: Place = Place {}, time: Int = 0, top: Int = 0 }
 Listening is Json
 
-pub fn Listening.time_in(self, place: Place) -> Int {
-  if place == @place { @time } else { 0 }
+pub fn Listening.playhead_in(self, place: Place) -> Playhead {
+  if place == @place { Playhead { time: @time, top: @top } } else { Playhead {} }
 }
 
-pub fn Listening.reach(edit self, place: Place, time: Int) {
-  claim @time_in(place) == max(time, old @time_in(place))
+pub fn Listening.reach(edit self, place: Place, playhead: Playhead) {
+  spec before = old @playhead_in(place)
+  claim @playhead_in(place).time == max(playhead.time, before.time)
 
-  self = Listening { place, time: max(time, @time_in(place)) }
+  // The place in the loop goes with the clock that's further on, or else with the later press.
+  claim @playhead_in(place)
+    == if playhead.time > before.time
+        or (playhead.time == before.time and playhead.top > before.top) {
+          playhead
+        } else {
+          before
+        }
+
+  later = max(playhead, @playhead_in(place))
+  self = Listening { place, time: later.time, top: later.top }
 }
 
 pub type Move = guess(Guess) | give_up(time: Int) | count_as_right | go_on

@@ -36,7 +36,9 @@ pub view Ring(picture: Picture, lit: Int?, children: view(), below: view()) {
 // Its room is kept until it's offered, so that the big button doesn't move then.
 pub view FromTheTop(is_offered: Bool = true, ...button) {
   <div class="from-the-top">
-    if is_offered { <button type="button" class="small" ...>"From the top"</button> }
+    if is_offered {
+      <button type="button" class="small" ...>"From the top"</button>
+    }
   </div>
 }
 

@@ -1,5 +1,6 @@
 // A friend's progress in one set, which the browser keeps and all of its tabs share.
 import storage
+import ./playhead { Playhead }
 import ./progress { Listening, Move, Place, Progress }
 import ./set_link { SetLink }
 
@@ -15,20 +16,20 @@ pub helper saved_progress(link: SetLink) {
     storage.slot("hidden-tune-listening/{@id}", Listening {}, area: :unsent, shows_notice: false)
 
   pub live progress = @rounds.value
-  pub live listened = @listening.value.time_in(@progress.place())
+  pub live listened = @listening.value.playhead_in(@progress.place())
   pub live has_failed = @rounds.has_failed or @listening.has_failed
 
-  pub fn listen(place: Place, time: Int) {
+  pub fn listen(place: Place, playhead: Playhead) {
     @rounds.read_again()
-    if place == @progress.place() and time > @listened {
-      @listening.change(it => it.reach(place, time))
+    if place == @progress.place() and playhead > @listened {
+      @listening.change(it => it.reach(place, playhead))
     }
   }
 
   pub fn play(place: Place, move: Move) {
     // Another tab may have listened further than this one has shown.
     @listening.read_again()
-    timed = move.no_sooner_than(@listening.value.time_in(place))
+    timed = move.no_sooner_than(@listening.value.playhead_in(place).time)
     puzzles = link.puzzles
     @rounds.change(it => it.play(place, timed, puzzles))
   }

@@ -2,8 +2,9 @@ import json
 import random
 import test_tabs { BrowserTab, css, open_blank_tab, open_tab }
 import ./helpers {
-  FakeSpeaker, add_three_songs, click_all, clock_in, guess, listen, listen_for, set_address,
-  sounds_heard, standing_in, start, stop_after, three_songs,
+  FakeSpeaker, add_three_songs, catch_up, click_all, clock_in, every_other, guess,
+  heard_from_the_top, jacques_pitches, listen, listen_for, set_address, sounds_heard, standing_in,
+  start, stop_after, three_songs,
 }
 import ./round { Guess }
 import ./speaker { Speaker }
@@ -170,6 +171,71 @@ test "a tab that's playing skips ahead to another that has listened much further
   expect sounds_heard().reversed()[..2].any(sound => sound.pan == 100)
 }
 
+// Presses "Keep listening", and returns the first three pitches.
+fn pitches_on_going_on(tab: BrowserTab) -> List<Int> {
+  before = sounds_heard().size
+  stop_after(tab, 1s)
+  sounds_heard()[before..][..3].map(sound => sound.pitch)
+}
+
+test "after From the top, a reload or another tab goes on from where the sound stopped" {
+  (first, second) = (open_tab(set_address()), open_tab(set_address()))
+  stop_after(first, 3s)
+  _ = heard_from_the_top(first, 800ms)
+  catch_up()
+  first.click("I know it!")
+  is_reloaded = each(false, true)
+  if is_reloaded { first.reload() }
+  tab = if is_reloaded { first } else { second }
+
+  // The third note was sounding, so its decoy is next. Without the press it would be the tenth's.
+  expect clock_in(tab) == "0:03.8" and pitches_on_going_on(tab) == [70, 65, 67]
+}
+
+test "a press of From the top is saved even before its first sound" {
+  tab = open_tab(set_address())
+  listen(tab, 3s)
+  tab.click("From the top")
+  tab.reload()
+  expect clock_in(tab) == "0:03.0" and pitches_on_going_on(tab) == [65, 70, 67]
+}
+
+test "the next round, and the first after Start over, begin at their first notes" {
+  tab = open_tab(set_address())
+  stop_after(tab, 1s)
+  _ = heard_from_the_top(tab, 1s)
+  click_all(tab, ["I know it!", "Show me the answer", "Next tune"])
+  expect pitches_on_going_on(tab)[0] == 71 and clock_in(tab) == "0:01.0"
+  _ = heard_from_the_top(tab, 1s)
+  click_all(tab, ["Start over", "Clear my progress"])
+  expect pitches_on_going_on(tab) == [65, 70, 67] and clock_in(tab) == "0:01.0"
+}
+
+test "listening that was saved before there was From the top goes on as it did" {
+  tab = open_tab(set_address())
+  save_unheard(tab, "listening", `{"place":{"attempt":0,"round":0},"time":800}`)
+  tab.reload()
+  expect clock_in(tab) == "0:00.8" and pitches_on_going_on(tab) == [70, 65, 67]
+}
+
+test "From the top loses no note when another tab turns out to have listened much further" {
+  tab = open_tab(set_address())
+  listen(tab, 1s)
+  save_unheard(tab, "listening", json.encode(Listening { time: 40_000 }))
+  before = Speaker.play.calls.size
+  hushes = Speaker.hush.calls.size
+  tab.click("From the top")
+  listen_for(3s)
+  expect "0:42.0" <= clock_in(tab) <= "0:43.0" and Speaker.hush.calls.size > hushes + 1
+
+  // What was handed over before the clock skipped was cut off before it began, and is handed over
+  // again.
+  calls = Speaker.play.calls[before..]
+  from =
+    calls.find_last_where(call => call.args.at == calls[0].args.at) else panic("there's a first")
+  expect every_other(calls[from..].map(call => call.args.sound.pitch), 8) == jacques_pitches[..8]
+}
+
 fn tenths_in(clock: Str) -> Int {
   (minutes, some(rest)) = clock.cut(':') else panic("a clock has a colon")
   600 * (minutes.to_int() else panic("minutes"))
@@ -180,7 +246,8 @@ fn tenths_in(clock: Str) -> Int {
 // each score as it was first shown.
 test "whatever two tabs do, even while both are playing, nothing is taken back" {
   set_time_limit(120s)
-  var rng = random.new(each(0..5))
+  seed = each(0..5)
+  var rng = random.new(seed), rewinds = random.new(seed + 100)
   both = [open_tab(set_address()), open_tab(set_address())]
   var scores = List<Int>(), score: Int? = none, misses = 0, least = 0, most = 0
   while scores.size < 3 {
@@ -201,7 +268,7 @@ test "whatever two tabs do, even while both are playing, nothing is taken back" 
       }
       11 if is_naming => {
         tab.click("Show me the answer")
-        score = 10 * puzzle.plan.seconds + 300 + 50 * misses
+        score = max(shown, 10 * puzzle.plan.seconds + 50 * misses) + 300
       }
       2..=4 if score is some(ended) => {
         tab.click(if scores.size < 2 { "Next tune" } else { "See my score" })
@@ -215,6 +282,7 @@ test "whatever two tabs do, even while both are playing, nothing is taken back" 
     }
 
     if scores.size == 3 { break }
+    if rewinds.below(4) == 0 and tab.is_visible("From the top") { tab.click("From the top") }
     if both.any(either => either.texts(css(".buzzer")) == ["I know it!"]) { most += 6 }
     listen_for(600ms)
     clocks = both.map(either => tenths_in(clock_in(either)))

@@ -1,6 +1,7 @@
 // Plays a set, a round at a time, and then shows its scoreboard.
 import widgets/dialog
 import ./game { Game }
+import ./playhead { Playhead }
 import ./progress { Move, Place }
 import ./puzzle { Puzzle }
 import ./result { Result }
@@ -87,9 +88,9 @@ pub view SetChallenge(link: SetLink) {
 view SetRound(
   puzzle: Puzzle,
   round: Round,
-  listened: Int,
+  listened: Playhead,
   is_last: Bool,
-  on.listen: Int,
+  on.listen: Playhead,
   on.move: Move,
 ) {
   if round.outcome is some(outcome) {
