@@ -20,6 +20,38 @@ SCREENS = {
     ],
 }
 
+# Moves a lit bead, with its glow, all round the innermost and outermost paths that picture.stet
+# allows. Returns the places where any of it is under "From the top".
+UNDER_THE_BUTTON = """(() => {
+    const button = document.querySelector(".from-the-top button")
+    button.scrollIntoView({ block: "center" })
+    const { left, right, top, bottom } = button.getBoundingClientRect()
+    const bead = document.querySelector(".bead")
+    bead.classList.add("lit")
+    const met = new Set()
+    const paths = [-48, 0, 48].flatMap(shift => [180, 320].map(radius => [shift, radius]))
+    for (const [shift, radius] of paths) for (let angle = -1; angle < 1; angle += 0.02) {
+        const place = `${shift + radius * Math.sin(angle)} ${radius * Math.cos(angle)}`
+        bead.parentNode.setAttribute("transform", `translate(${place}) rotate(45)`)
+        for (const roundness of [0, 6.5]) {
+            bead.setAttribute("rx", roundness)
+            document.getAnimations().forEach(animation => animation.finish())
+            const box = bead.getBoundingClientRect()
+            for (let x = Math.max(left, box.left - 12); x < Math.min(right, box.right + 12); x++) {
+                for (let y = Math.max(top, box.top - 12); y < Math.min(bottom, box.bottom + 12); y++) {
+                    const stack = document.elementsFromPoint(x, y)
+                    if (stack.includes(button) && stack.includes(bead)) met.add(place)
+                }
+            }
+        }
+    }
+    return [...met]
+})()"""
+
+
+def middle(box):
+    return (box["top"] + box["bottom"]) / 2
+
 
 class RingTest(PageTest):
     # The page's audio clock stays at zero, so that a reveal never gets going.
@@ -34,6 +66,9 @@ class RingTest(PageTest):
     def screenshot(self):
         self.evaluate("document.getAnimations().forEach(animation => animation.finish())")
         return self.send("Page.captureScreenshot")["data"]
+
+    def box(self, selector):
+        return self.evaluate(f"document.querySelector('{selector}').getBoundingClientRect().toJSON()")
 
     def bead_colors(self, strand):
         """The color on the screen at the middle of each bead."""
@@ -90,6 +125,23 @@ class RingTest(PageTest):
         self.click("Hide it again")
         self.assert_colors(LILAC, LILAC)
         self.assertEqual(self.differences(), set())
+
+    def test_from_the_top_is_just_below_the_big_button_and_covers_no_bead(self):
+        self.visit("challenge")
+        self.click("Start")
+
+        # The ring is just too small to hold the button in the third, and just large enough next.
+        for width, height in [(320, 640), (360, 740), (1280, 719), (1280, 720), (1920, 1080)]:
+            with self.subTest(width=width, height=height):
+                self.send(
+                    "Emulation.setDeviceMetricsOverride",
+                    width=width, height=height, deviceScaleFactor=1, mobile=False,
+                )
+                self.assertEqual(self.evaluate(UNDER_THE_BUTTON), [])
+                ring, big, small = map(self.box, [".ring > svg", ".buzzer", ".from-the-top button"])
+                self.assertAlmostEqual(middle(big), middle(ring), delta=1)
+                self.assertTrue(big["bottom"] < small["top"] < ring["bottom"] + 12)
+                self.assertGreaterEqual(small["height"], 40 if width < 400 else 24)
 
     def test_two_hidden_songs_of_fourteen_notes_are_the_same_to_the_pixel(self):
         def seen(screen, song):

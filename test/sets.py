@@ -116,8 +116,9 @@ class SavingTest(SetTest):
         names = self.add_longest_set()
         self.click("Let them play here")
         for name in names:
-            self.click("Start", "I know it!")
+            self.click("Start", "From the top", "I know it!")
             self.guess(name)
+            self.click("From the top")
             self.click("See my score" if name == names[-1] else "Next tune")
         self.assertEqual(self.evaluate(texts("td:first-child")), names)
         self.assertEqual(self.evaluate(texts("h2")), ["You found 10 of 10 hidden tunes."])

@@ -135,6 +135,21 @@ class SpeakerTest(PageTest):
         due = [heard.between(resumed + 176 * at, resumed + 176 * (at + 1)) for at in range(2)]
         self.assert_sounds(due, [DECOYS[1], NOTES[2]], share_on_right=0.5)
 
+    def test_from_the_top_leaves_nothing_of_the_playing_before_it(self):
+        # Each press comes in the middle of a sound, and the next has already been handed over.
+        presses = [0, 2000, 3000]
+        for press, end in zip(presses, presses[1:] + [4400]):
+            self.click("From the top")
+            self.evaluate(f"recorder.listenUntil({end})")
+        heard = self.recording()
+
+        pitches = [pitch for pair in zip(NOTES, DECOYS) for pitch in pair]
+        for press, count in zip(presses, [7, 5, 7]):
+            self.assertLess(heard.between(press + 55, press + 57).peak(), 0.002)
+            starts = [press + LEAD_IN_MS + step * 30_000 / 170 for step in range(count + 1)]
+            clips = [heard.between(start, end) for start, end in zip(starts, starts[1:])]
+            self.assert_sounds(clips, pitches[:count], share_on_right=0.5)
+
     def test_a_piano_key_sounds_its_pitch_at_once(self):
         self.click("Write a tune", "C4")
         self.evaluate("recorder.skipTo(400)")
