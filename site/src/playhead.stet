@@ -8,11 +8,7 @@ pub data Playhead { time: Int = 0, top: Int = 0 }
 pub Playhead is Ordered
 
 // How far the loop has got from its first note, as `start_of` counts.
-pub fn Playhead.position(self) -> Int {
-  claim result == @time - @top
-
-  @time - @top
-}
+pub fn Playhead.position(self) -> Int { @time - @top }
 
 pub fn Playhead.from_the_top(self) -> Playhead {
   claim result.position() == 0
