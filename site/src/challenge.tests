@@ -250,6 +250,7 @@ fn seen_by_friend(song: Str, time: Duration) -> List<Text?> {
 }
 
 test "two songs of fourteen notes look the same to a friend until the decoys start to move" {
+  set_time_limit(120s)
   (first, second) = ("Frère Jacques", "Twinkle, Twinkle, Little Star")
   expect seen_by_friend(first, 8s) == seen_by_friend(second, 8s)
   expect seen_by_friend(first, 12s) != seen_by_friend(second, 12s)

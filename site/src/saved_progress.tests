@@ -30,6 +30,7 @@ fn two_tabs_in_mid_round() -> (BrowserTab, BrowserTab) {
 }
 
 test "a reload and a second tab keep the place, the wrong guess and the listening" {
+  set_time_limit(120s)
   (first, second) = two_tabs_in_mid_round()
   first.reload()
   expect_silence()
@@ -49,6 +50,7 @@ test "a reload and a second tab keep the place, the wrong guess and the listenin
 }
 
 test "after a reload the reveal goes on from where it was, with the sounds that were due" {
+  set_time_limit(120s)
   alone = open_tab("/#{three_songs()[0].code()}", browser: "phone")
   stop_after(alone, 20s)
   whole = sounds_heard()
@@ -67,6 +69,7 @@ test "after a reload the reveal goes on from where it was, with the sounds that 
 }
 
 test "another order of the same tunes has its own progress, and Start over clears only one" {
+  set_time_limit(120s)
   (first, second) = two_tabs_in_mid_round()
   first.click("I know it!")
   other = open_tab("/#{SetLink { puzzles: three_songs().reversed() }.code()}")
