@@ -16,7 +16,10 @@ EDITS = [
 # Makes the edits, and returns those that moved a key or let the page scroll sideways.
 MOVES = """async edits => {
     const keys = [...document.querySelectorAll(".piano button")]
-    const places = () => JSON.stringify(keys.map(key => key.getBoundingClientRect()))
+    const places = () => JSON.stringify([
+        visualViewport.offsetLeft, visualViewport.offsetTop,
+        keys.map(key => key.getBoundingClientRect()),
+    ])
     const page = document.documentElement
     const moves = []
     for (const edit of edits) {
@@ -61,6 +64,12 @@ class PianoTest(PageTest):
     def test_no_edit_moves_a_key_while_the_notes_are_scrolled_out_of_sight(self):
         for width, height in [(340, 400), (740, 300), (1280, 280)]:
             self.assert_still(width, height, "start")
+
+    def test_no_edit_moves_a_key_on_a_phone_that_is_zoomed_in(self):
+        self.assert_still(390, 844, "end")
+        self.send("Emulation.setPageScaleFactor", pageScaleFactor=2)
+        self.assert_still(390, 844, "start")
+        self.assertEqual(self.evaluate("visualViewport.scale"), 2)
 
     def test_no_edit_moves_a_key_with_enlarged_text(self):
         self.evaluate("document.documentElement.style.fontSize = '125%'")

@@ -5,13 +5,14 @@ import widgets/toasts
 import ./challenge { Challenge }
 import ./editor
 import ./player
+import ./roll { MeasuredScroller, Scroller }
 import ./speaker { Speaker, WebAudio }
 import ./studio
 import ./workshop { Workshop }
 import ./your_set
 import ./your_tunes
 
-with Speaker = WebAudio {}
+with Speaker = WebAudio {}, Scroller = MeasuredScroller {}
 
 // All that's heard is a step of a weave, or a note that the player has just played or picked.
 claim never uses Speaker.play except [player.play_step, editor.audition]

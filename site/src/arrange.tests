@@ -1,14 +1,15 @@
 import json
 import random
 import test_tabs { BrowserTab, TabStorageArea, css, open_tab, role }
-import ./helpers { FakeSpeaker, listen_for, sounds_heard }
+import ./helpers { FakeScroller, FakeSpeaker, listen_for, sounds_heard }
 import ./plan { Ramp }
+import ./roll { Scroller }
 import ./sheet { Sheet, sheet_of }
 import ./songbook { Song }
 import ./speaker { Speaker }
 import ./tune { Note }
 
-with test_tabs, Speaker = FakeSpeaker {}
+with test_tabs, Speaker = FakeSpeaker {}, Scroller = FakeScroller {}
 
 test "the lanes show what was arranged, even after a reload" {
   tab = open_tab("/")

@@ -1,9 +1,10 @@
 import random
 import test_tabs { BrowserTab, css, open_blank_tab, open_tab }
-import ./helpers { FakeSpeaker, every_other, listen_for, sounds_heard, starts_heard }
+import ./helpers { FakeScroller, FakeSpeaker, every_other, listen_for, sounds_heard, starts_heard }
+import ./roll { Scroller }
 import ./speaker { Speaker }
 
-with test_tabs, Speaker = FakeSpeaker {}
+with test_tabs, Speaker = FakeSpeaker {}, Scroller = FakeScroller {}
 
 fn arranged() -> BrowserTab {
   tab = open_tab("/")

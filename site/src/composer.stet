@@ -8,7 +8,7 @@ import ./roll { Roll }
 import ./sheet { Nudge }
 import ./studio
 import ./tapper { Tapper }
-import ./tune { fewest_notes, length_name, pitch_name }
+import ./tune { fewest_notes, length_name, most_notes, pitch_name }
 import ./weave { Weave }
 
 pub view Composer() {
@@ -36,7 +36,9 @@ pub view Composer() {
       <button class="small" disabled={studio.weave is none} on.click={start_tapping()}>
         "Tap the rhythm"
       </button>
-      <p class="muted" role="status">{summary()}</p>
+      <p class="muted" role="status">
+        <Steady longest={narrow_warning(most_notes)}>{summary()}</Steady>
+      </p>
       <div class="tools end">
         <Tool command={:undo}>"Undo"</Tool>
         <Tool command={:redo}>"Redo"</Tool>
@@ -66,7 +68,7 @@ view NoteTools() {
   <div class="row">
     <div class="tools">
       <Tool command={:previous} aria-label="Previous note"><Icon name={icons.chevron_left}/></Tool>
-      <output>{selection()}</output>
+      <output><Steady longest="G♯4, 3½ beats">{selection()}</Steady></output>
       <Tool command={:next} aria-label="Next note"><Icon name={icons.chevron_right}/></Tool>
       <Tool command={:delete}>"Delete"</Tool>
     </div>
@@ -81,16 +83,23 @@ fn summary() -> Text {
   count = studio.sheet.notes.size
   weave = studio.weave
     else return "Add at least {(fewest_notes - count).with_noun("more note", "more notes")}."
-  if weave.tune.highest() - weave.tune.lowest() < 3 {
-    return "{count} notes, too close in pitch for decoys to hide them well"
-  }
-
+  if weave.tune.highest() - weave.tune.lowest() < 3 { return narrow_warning(count) }
   "{count} notes"
+}
+
+fn narrow_warning(count: Int) -> Text {
+  "{count} notes, too close in pitch for decoys to hide them well"
 }
 
 fn selection() -> Text {
   note = editor.selected else return "At the start"
   "{pitch_name(note.pitch)}, {length_name(note.length)} {if note.length > 2 { "beats" } else { "beat" }}"
+}
+
+// Takes the room of `longest`, whatever it shows. Any words above the piano that can change go in
+// one of these, or their row might wrap another way, and move the keys from under a finger.
+view Steady(longest: Str, children: view()) {
+  <span class="steady" data-longest={longest}><span>children()</span></span>
 }
 
 view Tool(command: Command, children: view(), ...button) {
@@ -116,10 +125,9 @@ view Playback(weave: Weave, edit sounding: Int?) {
   }
 
   <button class="small" on.click={if @looper.is_playing { @looper.stop() } else { @looper.play() }}>
-    if @looper.is_playing {
-      <Icon name={icons.square}/>"Stop"
-    } else {
-      <Icon name={icons.play}/>"Hear it"
-    }
+    <Icon name={if @looper.is_playing { icons.square } else { icons.play }}/>
+    <Steady longest="Hear it">
+      if @looper.is_playing { "Stop" } else { "Hear it" }
+    </Steady>
   </button>
 }

@@ -1,8 +1,9 @@
 import test_tabs { BrowserTab, css, open_tab, wait }
-import ./helpers { FakeSpeaker, every_other, listen_for, sounds_heard, starts_heard }
+import ./helpers { FakeScroller, FakeSpeaker, every_other, listen_for, sounds_heard, starts_heard }
+import ./roll { Scroller }
 import ./speaker { Speaker }
 
-with test_tabs, Speaker = FakeSpeaker {}
+with test_tabs, Speaker = FakeSpeaker {}, Scroller = FakeScroller {}
 
 fn written(keys: Str) -> BrowserTab {
   tab = open_tab("/")
@@ -52,37 +53,6 @@ test "the computer's keys write and change notes, but not from a field or anothe
   tab.press("a")
   tab.click("Add some notes")
   expect notes_in(tab) == "C4 C♯5"
-}
-
-test "the piano stays under the finger on a phone that's turned sideways" {
-  tab = written("")
-  tab.resize(800, 340)
-  tab.hover("G5")
-  tab.scroll_by("G5", 0, 60)
-  wait(1s)
-  place = tab.bounding_box("G5")
-  tab.tap("G5")
-  wait(1s)
-  expect notes_in(tab) == "G5" and tab.bounding_box("G5") == place
-}
-
-test "whatever moves the cursor, the notes scroll to it and the page stays still" {
-  set_time_limit(120s)
-  (width, height) = each((800, 340), (340, 500))
-  tab = written("")
-  tab.click("When the Saints Go Marching In")
-  tab.resize(width, height)
-  for control in ["Previous note", "Next note", "C6", "Delete"] {
-    tab.hover(control)
-    tab.scroll_by(control, 0, tab.bounding_box(control).y - 20.0)
-    wait(1s)
-    place = tab.bounding_box(css(".piano"))
-    for _ in 0..6 { tab.tap(control) }
-    wait(1s)
-    expect tab.bounding_box(css(".piano")) == place
-    (roll, cursor) = (tab.bounding_box(css(".roll")), tab.bounding_box(css("#cursor")))
-    expect roll.x < cursor.x < roll.x + roll.width
-  }
 }
 
 test "a tune that's too short or too narrow is told so" {

@@ -2,6 +2,7 @@ import test_tabs { BrowserTab, css, role, wait }
 import ./mix { Sound }
 import ./plan { Plan, first_plan }
 import ./puzzle { Puzzle, answer_of }
+import ./roll { Scroller }
 import ./separation { Destination, Instrument }
 import ./set_link { SetLink }
 import ./songbook { Song }
@@ -15,6 +16,13 @@ pub FakeSpeaker is Speaker {
   fn now(self) -> Int { Clock.now().ms() }
   fn play(self, _sound: Sound, _at: Int) {}
   fn hush(self) {}
+}
+
+// Measures nothing, so that a test of "Write a tune" can stay in the simulated browser.
+pub data FakeScroller {}
+
+pub FakeScroller is Scroller {
+  fn show_cursor(self) {}
 }
 
 // The fake's clock catches up only when a wait ends, so to the page, one long wait is a stall.

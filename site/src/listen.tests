@@ -1,10 +1,11 @@
 import test_tabs { css, open_tab, wait }
 import ./helpers {
-  FakeSpeaker, every_other, jacques_pitches, listen_for, sounds_heard, starts_heard,
+  FakeScroller, FakeSpeaker, every_other, jacques_pitches, listen_for, sounds_heard, starts_heard,
 }
+import ./roll { Scroller }
 import ./speaker { Speaker }
 
-with test_tabs, Speaker = FakeSpeaker {}
+with test_tabs, Speaker = FakeSpeaker {}, Scroller = FakeScroller {}
 
 test "the sliders say where they've put the decoys" {
   tab = open_tab("/")

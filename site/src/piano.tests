@@ -1,8 +1,14 @@
-import test_tabs { BoundingBox, BrowserTab, css, open_blank_tab, wait }
+import test_tabs { BoundingBox, BrowserTab, css, open_blank_tab, open_tab, wait }
 import ./helpers { FakeSpeaker, click_all }
 import ./speaker { Speaker }
 
 with test_tabs, Speaker = FakeSpeaker {}
+
+fn blank() -> BrowserTab {
+  tab = open_tab("/")
+  click_all(tab, ["Write a tune", "Start afresh"])
+  tab
+}
 
 // Starts afresh on a touch screen, and scrolls until the whole piano shows.
 fn blank_on_a_touch_screen(width: Int, height: Int) -> BrowserTab {
@@ -47,4 +53,35 @@ test "no key moves as the warning about a narrow tune comes and goes" {
   }
 
   expect notes_in(tab) == ""
+}
+
+test "the piano stays under the finger on a phone that's turned sideways" {
+  tab = blank()
+  tab.resize(800, 340)
+  tab.hover("G5")
+  tab.scroll_by("G5", 0, 60)
+  wait(1s)
+  place = tab.bounding_box("G5")
+  tab.tap("G5")
+  wait(1s)
+  expect notes_in(tab) == "G5" and tab.bounding_box("G5") == place
+}
+
+test "whatever moves the cursor, the notes scroll to it and the page stays still" {
+  set_time_limit(120s)
+  (width, height) = each((800, 340), (340, 500))
+  tab = blank()
+  tab.click("When the Saints Go Marching In")
+  tab.resize(width, height)
+  for control in ["Previous note", "Next note", "C6", "Delete"] {
+    tab.hover(control)
+    tab.scroll_by(control, 0, tab.bounding_box(control).y - 20.0)
+    wait(1s)
+    place = tab.bounding_box(css(".piano"))
+    for _ in 0..6 { tab.tap(control) }
+    wait(1s)
+    expect tab.bounding_box(css(".piano")) == place
+    (roll, cursor) = (tab.bounding_box(css(".roll")), tab.bounding_box(css("#cursor")))
+    expect roll.x < cursor.x < roll.x + roll.width
+  }
 }

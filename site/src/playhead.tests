@@ -1,12 +1,14 @@
 import test_tabs { BrowserTab, css, open_tab, wait }
 import ./helpers {
-  FakeSpeaker, add_three_songs, catch_up, click_all, clock_in, copied_code, every_other, guess,
-  heard_from_the_top, jacques_pitches, listen_for, set_address, sounds_heard, stop_after,
+  FakeScroller, FakeSpeaker, add_three_songs, catch_up, click_all, clock_in, copied_code,
+  every_other, guess, heard_from_the_top, jacques_pitches, listen_for, set_address, sounds_heard,
+  stop_after,
 }
 import ./mix { Sound }
+import ./roll { Scroller }
 import ./speaker { Speaker }
 
-with test_tabs, Speaker = FakeSpeaker {}
+with test_tabs, Speaker = FakeSpeaker {}, Scroller = FakeScroller {}
 
 const joy_link = "/#AAEAAAEtKGQBHlABFEYAtA9ZWWFxcWFZSTk5SVlaSEtPZGUgdG8gSm95AQ"
 

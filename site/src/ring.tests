@@ -1,8 +1,9 @@
 import test_tabs { BrowserTab, css, open_tab }
-import ./helpers { FakeSpeaker }
+import ./helpers { FakeScroller, FakeSpeaker }
+import ./roll { Scroller }
 import ./speaker { Speaker }
 
-with test_tabs, Speaker = FakeSpeaker {}
+with test_tabs, Speaker = FakeSpeaker {}, Scroller = FakeScroller {}
 
 // Reads the points of a path such as "M 0 1 2 3 Z", or of "translate(0 1) rotate(45)".
 fn points_in(tab: BrowserTab, selector: Str, attribute: Str) -> List<(F64, F64)> {

@@ -1,6 +1,10 @@
+/* A scroll bar that came and went would move the piano. */
 .roll {
+  position: relative;
   display: flex;
-  overflow-x: auto;
+  overflow-x: scroll;
+  scrollbar-color: var(--input) transparent;
+  scrollbar-width: thin;
   padding-inline: 0.5rem;
   border-radius: 10px;
   background: var(--background);
@@ -23,7 +27,7 @@ p { margin: auto }
 }
 
 .column[aria-pressed="true"] { background: #ffffff12 }
-#cursor { width: 2px; margin-inline: -1px; background: var(--foreground); scroll-margin-inline: 5rem }
+#cursor { width: 2px; margin-inline: -1px; background: var(--foreground) }
 
 .note {
   position: absolute;

@@ -5,6 +5,25 @@ import ./editor
 import ./tune { Note, Pitch, highest_key, length_name, lowest_key, pitch_name }
 
 const semitone_pixels = 6
+const pixels_beside_cursor = 80
+
+// This is a port so that a test can do without it, since measuring needs a real browser.
+pub port Scroller {
+  show_cursor()
+}
+
+pub data MeasuredScroller {}
+
+pub MeasuredScroller is Scroller {
+  // Only the notes scroll. `scroll_into_view` would move the page too, and the piano with it.
+  fn show_cursor(self) {
+    roll = document.element("div#roll")
+    cursor = document.element("span#cursor").offset_left
+    least = F64(cursor + pixels_beside_cursor - roll.client_width)
+    most = F64(cursor - pixels_beside_cursor)
+    roll.scroll_left = min(max(roll.scroll_left, least), most)
+  }
+}
 
 // A drag changes the tune only when it's let go.
 data Drag { at: Size, start_y: F64, pitch: Pitch }
@@ -37,11 +56,7 @@ pub view Roll(notes: [Note], sounding: Int?) {
     restart on editor.cursor
 
     await next_draw()
-
-    // The page is put back where it was, or the piano would move from under a finger.
-    top = window.scroll_y.round().to_int() else panic("a page's scroll is finite")
-    Window.scroll_into_view("cursor")
-    Window.scroll("html", 0, top)
+    Scroller.show_cursor()
   }
 
   <div class="roll" id="roll" role="group" aria-label="Notes" tabindex="-1">

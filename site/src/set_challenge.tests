@@ -1,12 +1,13 @@
 import test_tabs { BrowserTab, css, open_tab }
 import ./helpers {
-  FakeSpeaker, add_three_songs, click_all, clock_in, copied_code, guess, listen, listen_for,
-  set_address, standing_in, start, stop_after, three_songs,
+  FakeScroller, FakeSpeaker, add_three_songs, click_all, clock_in, copied_code, guess, listen,
+  listen_for, set_address, standing_in, start, stop_after, three_songs,
 }
 import ./mix { Sound }
+import ./roll { Scroller }
 import ./speaker { Speaker }
 
-with test_tabs, Speaker = FakeSpeaker {}
+with test_tabs, Speaker = FakeSpeaker {}, Scroller = FakeScroller {}
 
 fn board_in(tab: BrowserTab) -> List<Text> {
   tab.texts(css("tbody td")).chunks(4).map(cells => cells.join(" | "))

@@ -1,10 +1,11 @@
 import random
 import test_tabs { BrowserTab, becomes_true, css, open_tab }
-import ./helpers { FakeSpeaker }
+import ./helpers { FakeScroller, FakeSpeaker }
+import ./roll { Scroller }
 import ./speaker { Speaker }
 import ./tune { length_name, pitch_name }
 
-with test_tabs, Speaker = FakeSpeaker {}
+with test_tabs, Speaker = FakeSpeaker {}, Scroller = FakeScroller {}
 
 const name_field = "Its name, for your friend to guess"
 

@@ -1,9 +1,10 @@
 import random
 import test_tabs { BrowserTab, css, open_tab, wait }
-import ./helpers { FakeSpeaker, starts_heard }
+import ./helpers { FakeScroller, FakeSpeaker, starts_heard }
+import ./roll { Scroller }
 import ./speaker { Speaker }
 
-with test_tabs, Speaker = FakeSpeaker {}
+with test_tabs, Speaker = FakeSpeaker {}, Scroller = FakeScroller {}
 
 fn ready_to_tap() -> BrowserTab {
   tab = open_tab("/")

@@ -1,4 +1,5 @@
 // The player's side of the page, with a tab for each thing that they do.
+import browser
 import widgets/tabs
 import ./arrange { Arrange }
 import ./controls { Masthead }
@@ -25,7 +26,7 @@ pub view Workshop() {
     editor.add_note(pitch_of_key(key) else return)
 
     // The arrow keys then go to the new note, and not to the tabs or the tempo.
-    Window.focus("roll")
+    document.element("div#roll").focus(prevent_scroll: true)
   }
 
   <main class="dark" on.keydown={play_key(event)}>

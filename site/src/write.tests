@@ -1,8 +1,9 @@
 import test_tabs { css, open_blank_tab, open_tab }
-import ./helpers { FakeSpeaker, every_other, listen_for, sounds_heard, starts_heard }
+import ./helpers { FakeScroller, FakeSpeaker, every_other, listen_for, sounds_heard, starts_heard }
+import ./roll { Scroller }
 import ./speaker { Speaker }
 
-with test_tabs, Speaker = FakeSpeaker {}
+with test_tabs, Speaker = FakeSpeaker {}, Scroller = FakeScroller {}
 
 const name_field = "Its name, for your friend to guess"
 

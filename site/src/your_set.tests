@@ -1,11 +1,14 @@
 import json
 import test_tabs { BrowserTab, css, open_tab, wait }
-import ./helpers { FakeSpeaker, add_three_songs, click_all, copied_code, guess, three_songs }
+import ./helpers {
+  FakeScroller, FakeSpeaker, add_three_songs, click_all, copied_code, guess, three_songs,
+}
+import ./roll { Scroller }
 import ./sheet { Sheet }
 import ./speaker { Speaker }
 import ./tune { Note }
 
-with test_tabs, Speaker = FakeSpeaker {}
+with test_tabs, Speaker = FakeSpeaker {}, Scroller = FakeScroller {}
 
 const name_field = "Its name, for your friend to guess"
 
