@@ -1,6 +1,7 @@
 import test_tabs { BoundingBox, BrowserTab, css, open_blank_tab, open_tab, wait }
-import ./helpers { FakeSpeaker, click_all }
+import ./helpers { FakeSpeaker, click_all, sounds_heard }
 import ./speaker { Speaker }
+import ./tune { pitch_name }
 
 with test_tabs, Speaker = FakeSpeaker {}
 
@@ -84,4 +85,37 @@ test "whatever moves the cursor, the notes scroll to it and the page stays still
     (roll, cursor) = (tab.bounding_box(css(".roll")), tab.bounding_box(css("#cursor")))
     expect roll.x < cursor.x < roll.x + roll.width
   }
+}
+
+// This is by its name, where a white key has no black one over it.
+fn put_finger(tab: BrowserTab, key: Str, finger: Int) {
+  tab.finger_down(key, 15, if key.contains("♯") { 30 } else { 80 }, finger: finger)
+}
+
+fn pitches_heard() -> Text {
+  sounds_heard().map(sound => pitch_name(sound.pitch)).join(" ")
+}
+
+test "fingers that overlap each write their note, and a swipe writes none" {
+  set_time_limit(120s)
+  tab = blank_on_a_touch_screen(390, 844)
+  tab.tap("C4")
+  put_finger(tab, "D4", 1)
+  put_finger(tab, "E4", 2)
+  wait(30ms)
+  for finger in [1, 2] { tab.finger_up(finger: finger) }
+  tab.tap("F4")
+  put_finger(tab, "G4", 1)
+  put_finger(tab, "A4", 2)
+  for finger in [2, 1] { tab.finger_up(finger: finger) }
+  expect notes_in(tab) == "C4 D4 E4 F4 G4 A4" and pitches_heard() == notes_in(tab)
+
+  top = tab.bounding_box("B4").y
+  put_finger(tab, "B4", 1)
+  tab.finger_move("B4", 15, 180)
+  tab.finger_up()
+  expect tab.bounding_box("B4").y > top + 50.0
+
+  for key in ["enter", "space"] { tab.press_in("C4", key) }
+  expect notes_in(tab) == "C4 D4 E4 F4 G4 A4 C4 C4" and pitches_heard() == notes_in(tab)
 }
