@@ -1,3 +1,4 @@
+import random
 import test_tabs { BoundingBox, BrowserTab, css, open_blank_tab, open_tab, wait }
 import ./helpers { FakeSpeaker, click_all, sounds_heard }
 import ./speaker { Speaker }
@@ -118,4 +119,48 @@ test "fingers that overlap each write their note, and a swipe writes none" {
 
   for key in ["enter", "space"] { tab.press_in("C4", key) }
   expect notes_in(tab) == "C4 D4 E4 F4 G4 A4 C4 C4" and pitches_heard() == notes_in(tab)
+}
+
+// Each key is given with the letter that plays it.
+const lettered_keys: List<(Text, Text)> = [
+  ("C4", "a"), ("C♯4", "w"), ("E4", "d"), ("G4", "g"), ("A♯4", "u"), ("D5", "l"),
+]
+
+test "however the presses overlap, each sounds and is written once, in the order they began" {
+  set_time_limit(120s)
+  var rng = random.new(each(0..4))
+  tab = blank_on_a_touch_screen(390, 1200)
+
+  // Every press so far, and for each finger that's down, which of them it is.
+  var pressed = List<Text?>(), held = Map<Int, Int>()
+  for _ in 0..30 {
+    (key, letter) = lettered_keys[rng.below(lettered_keys.size)]
+    finger = rng.between(1, 3)
+    match rng.below(12) {
+      0 => tab.click(key)
+      1 => tab.press_in(key, if finger == 1 { "enter" } else { "space" })
+      2 => tab.press(letter)
+      3 if not held.is_empty() => {
+        tab.cancel_touch()
+        for _, at in held { pressed[at] = none }
+        held.clear()
+        continue
+      }
+      _ if held.has(finger) => {
+        tab.finger_up(finger: finger)
+        _ = held.swap_remove(finger)
+        continue
+      }
+      else => {
+        put_finger(tab, key, finger)
+        held[finger] = pressed.size
+      }
+    }
+
+    pressed.push(key)
+  }
+
+  for finger, _ in held { tab.finger_up(finger: finger) }
+  expect notes_in(tab) == pressed.filter_map(key => key).join(" ")
+  expect pitches_heard() == notes_in(tab)
 }
