@@ -50,7 +50,7 @@ pub view Composer() {
       sounding={if studio.weave is none or @is_tapping { none } else { @sounding }}
     />
     <NoteTools/>
-    <Piano on.play={editor.add_note(value)}/>
+    <Piano/>
   </section>
 
   // If another tab changes the number of notes, the key starts the tapping over.

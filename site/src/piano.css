@@ -16,7 +16,13 @@ button {
   background: #ece8fa;
   color: #3b3564;
   font-size: 0.75rem;
-  touch-action: manipulation;
+
+  /* If a pinch were allowed, fingers that overlap could be taken for one, and lose their notes. */
+  touch-action: pan-x pan-y;
+
+  /* A long press that selected a key's name would cancel its note. */
+  -webkit-user-select: none;
+  user-select: none;
 }
 
 button:hover { background: white }

@@ -121,6 +121,27 @@ test "fingers that overlap each write their note, and a swipe writes none" {
   expect notes_in(tab) == "C4 D4 E4 F4 G4 A4 C4 C4" and pitches_heard() == notes_in(tab)
 }
 
+test "fingers that wobble as they overlap are still presses, but one that slides is a swipe" {
+  set_time_limit(120s)
+  tab = blank_on_a_touch_screen(390, 844)
+  for at, key in ["C4", "E4", "G4"] { put_finger(tab, key, at + 1) }
+  tab.finger_move("C4", 12, 83, finger: 1)
+  tab.finger_move("G4", 18, 77, finger: 3)
+  for y in [30.0, 80.0] { tab.finger_move("E4", 15, y, finger: 2) }
+  for finger in [3, 2, 1] { tab.finger_up(finger: finger) }
+  expect notes_in(tab) == "C4 G4" and pitches_heard() == "C4 G4"
+}
+
+test "a finger that was down when the screen was left holds nothing up" {
+  set_time_limit(120s)
+  tab = blank_on_a_touch_screen(390, 1200)
+  put_finger(tab, "C4", 1)
+  tab.click("Your set")
+  tab.finger_up()
+  click_all(tab, ["Write a tune", "D4"])
+  expect notes_in(tab) == "D4"
+}
+
 // Each key is given with the letter that plays it.
 const lettered_keys: List<(Text, Text)> = [
   ("C4", "a"), ("C♯4", "w"), ("E4", "d"), ("G4", "g"), ("A♯4", "u"), ("D5", "l"),

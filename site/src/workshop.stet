@@ -3,7 +3,6 @@ import browser
 import widgets/tabs
 import ./arrange { Arrange }
 import ./controls { Masthead }
-import ./editor
 import ./listen { Listen }
 import ./piano { pitch_of_key }
 import ./studio
@@ -23,7 +22,7 @@ pub view Workshop() {
 
   fn play_key(key: KeyEvent) {
     if @open_tab != :write { return }
-    editor.add_note(pitch_of_key(key) else return)
+    piano.strike(pitch_of_key(key) else return)
 
     // The arrow keys then go to the new note, and not to the tabs or the tempo.
     document.element("div#roll").focus(prevent_scroll: true)
