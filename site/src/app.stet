@@ -4,6 +4,7 @@ import widgets/dialog
 import widgets/toasts
 import ./challenge { Challenge }
 import ./editor
+import ./link { code_in }
 import ./player
 import ./roll { MeasuredScroller, Scroller }
 import ./speaker { Speaker, WebAudio }
@@ -25,9 +26,10 @@ const config = site.Config { base: "./" }
 
 view Page() {
   // A link to a puzzle has its code after the "#".
-  code = router.fragment()
+  fragment = router.fragment()
+  code = code_in(fragment)
 
-  if code.is_empty() { <Workshop/> } else { <Challenge key={code} code={code}/> }
+  if fragment.is_empty() { <Workshop/> } else { <Challenge key={code} code={code}/> }
   <dialog.ConfirmDialog/>
   <toasts.ToastList/>
 }

@@ -85,6 +85,12 @@ pub spec fn is_code_of(code: [u8], puzzle: Puzzle) -> Bool {
   not code.has('.') and codec.from_base64(code) is some(bytes) and spells(bytes, puzzle)
 }
 
+pub spec fn ends_as_base64(code: [u8]) -> Bool {
+  code.size > 0
+    and code[code.size - 1] is 'A'..='Z' | 'a'..='z' | '0'..='9' | '-' | '_' | '+' | '/' | '='
+      | '\r' | '\n'
+}
+
 // The friend gets just the tune, seed and reveal that the player sent.
 pub proof fn comes_back(puzzle: Puzzle) { claim Puzzle.from_code(puzzle.code()) == puzzle }
 
@@ -97,7 +103,7 @@ pub proof fn is_refused_when_cut(puzzle: Puzzle, kept: Size) {
 // The code keeps the answer from a glance, and no more than that.
 pub fn Puzzle.code(self) -> Text {
   claim is_code_of(result, self)
-  claim not result.has('.') and result.size < 450
+  claim not result.has('.') and result.size < 450 and ends_as_base64(result)
 
   codec.base64_url(@bytes())
 }
@@ -132,6 +138,7 @@ fn Puzzle.bytes(self) -> List<u8> {
 // Returns none if the code is damaged.
 pub fn Puzzle.from_code(code: Str) -> Puzzle? {
   claim if code.size < 4 or code.has('.') { result is none }
+  claim if result is not none { ends_as_base64(code) }
   claim every sent: Puzzle {
     if is_code_of(code, sent) { result == sent }
   }

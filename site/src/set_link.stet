@@ -1,7 +1,7 @@
 // A set of puzzles, and how it's packed into a link.
 import codec
 import sha256
-import ./puzzle { Puzzle, is_code_of }
+import ./puzzle { Puzzle, ends_as_base64, is_code_of }
 import ./seal { is_changed_at, is_cut, sealed, unsealed }
 import ./tune_set { fewest_tunes, most_tunes }
 
@@ -34,7 +34,11 @@ pub proof fn is_refused_when_damaged(link: SetLink, code: Str, at: Size) {
   }
 }
 
-pub fn SetLink.code(self) -> Text { sealed(@body()) }
+pub fn SetLink.code(self) -> Text {
+  claim ends_as_base64(result)
+
+  sealed(@body())
+}
 
 // A body is the score to beat or "new", and then the code of each puzzle's own link, with dots
 // between.
@@ -46,12 +50,13 @@ spec fn spells(body: Str, link: SetLink) -> Bool {
 }
 
 fn SetLink.body(self) -> Text {
-  claim result.size < 65_536 and spells(result, self)
+  claim result.size < 65_536 and spells(result, self) and ends_as_base64(result)
 
   var body = score_part(@to_beat)
   for at, sent in @puzzles {
     invariant body.size <= 500 * (at + 1)
     invariant body.bytes.parts('.').size == at + 1
+    invariant at == 0 or ends_as_base64(body)
 
     code = sent.code()
     body.add(".{code}")
@@ -69,14 +74,25 @@ pub fn SetLink.from_code(code: Str) -> SetLink? {
   claim never panics
   claim terminates
   claim if unsealed(code) is none { result is none }
+  claim if result is not none { ends_as_base64(code) }
   claim every sent: SetLink {
     if unsealed(code) is some(body) and spells(body, sent) { result == sent }
   }
 
-  read_parts((try unsealed(code)).split('.').list())
+  body = try unsealed(code)
+  proof ends_as_its_last_part(body)
+  read_parts(body.split('.').list())
+}
+
+proof fn ends_as_its_last_part(body: [u8]) {
+  spec parts = body.parts('.')
+  claim if ends_as_base64(parts[parts.size - 1]) { ends_as_base64(body) }
+
+  if body.find('.') is some(dot) { ends_as_its_last_part(body[dot + 1..]) }
 }
 
 fn read_parts(parts: [Str]) -> SetLink? {
+  claim if result is not none { parts.size > 0 and ends_as_base64(parts[parts.size - 1]) }
   claim every sent: SetLink {
     if parts.size == sent.puzzles.size + 1
         and parts[0] == score_part(sent.to_beat)
