@@ -3,7 +3,10 @@ import ./puzzle { Puzzle }
 import ./seal { is_changed_at, is_cut }
 import ./set_link { SetLink }
 
-pub fn code_in(fragment: Str) -> Str { fragment }
+// A link that ends a sentence often has these stuck to it.
+const punctuation = ascii_set(".,;:!?)")
+
+pub fn code_in(fragment: Str) -> Str { fragment.trim_end_chars(punctuation) }
 
 spec fn opens(code: Str) -> Bool {
   Puzzle.from_code(code) is not none or SetLink.from_code(code) is not none
