@@ -39,6 +39,11 @@ class Clip:
     def peak(self):
         return max(map(abs, self.left + self.right))
 
+    def share_of(self, other):
+        """How much of another clip is in this one, where 1 is all of it at its own loudness."""
+        shared = sum(mine * its for mine, its in zip(self.left, other.left, strict=True))
+        return shared / sum(its * its for its in other.left)
+
     def pitch(self):
         """The MIDI number of a plain tone, to a tenth of a semitone. It leaves out the ends."""
         wave = [left + right for left, right in zip(self.left, self.right)]
@@ -157,6 +162,29 @@ class SpeakerTest(PageTest):
         heard = self.recording()
         keys = [heard.between(0, 300), heard.between(400, 700)]
         self.assert_sounds(keys, [60, 84], share_on_right=0.5)
+
+    def test_a_note_that_is_written_or_lowered_sounds_in_full_while_the_tune_plays_on(self):
+        self.click("Write a tune")
+        self.borrow("Ode to Joy")
+        self.click("C6")
+        self.evaluate("recorder.skipTo(400)")
+        self.click("Lower", "Delete")
+        self.evaluate("recorder.skipTo(800)")
+        for control, until in [("Hear it", 1800), ("C6", 2200), ("Lower", 6500)]:
+            self.click(control)
+            self.evaluate(f"recorder.listenUntil({until})")
+        self.click("Stop")
+        heard = self.recording()
+
+        # The tune's other pitches add or take away a little.
+        for alone, among in [(0, 1800), (400, 2200)]:
+            share = heard.between(among, among + 300).share_of(heard.between(alone, alone + 300))
+            self.assertAlmostEqual(share, 1, delta=0.03)
+
+        later = [2800 + start for start in onsets(heard.between(2800, 6500).left)][1:]
+        pitches = [heard.between(start, start + 70).pitch() for start in later]
+        self.assertEqual(list(map(round, pitches)), [71, 69, 67, 67, 69, 71, 71, 69, 69, 83])
+        self.assertLess(heard.between(6570, 7000).peak(), 0.001)
 
 
 unittest.main()
