@@ -15,8 +15,9 @@ import ./your_tunes
 
 with Speaker = WebAudio {}, Scroller = MeasuredScroller {}
 
-// All that's heard is a step of a weave, or a note that the player has just played or picked.
-claim never uses Speaker.play except [player.play_step, editor.audition]
+// A loop hushes the speaker whenever it stops or changes, so only its own steps are played where a
+// hush can reach them.
+claim never uses Speaker.play except [player.play_step]
 
 // Only the button that asks first removes a tune from the shelf, or from the set.
 claim never uses studio.remove_shelved except [your_tunes.ask_to_remove]
