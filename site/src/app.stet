@@ -19,6 +19,9 @@ with Speaker = WebAudio {}, Scroller = MeasuredScroller {}
 // hush can reach them.
 claim never uses Speaker.play except [player.play_step]
 
+// All else that's heard is a note that the player has just played or picked.
+claim never uses Speaker.play_aside except [editor.audition]
+
 // Only the button that asks first removes a tune from the shelf, or from the set.
 claim never uses studio.remove_shelved except [your_tunes.ask_to_remove]
 claim never uses studio.remove_from_set except [your_set.ask_to_remove]

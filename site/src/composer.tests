@@ -1,5 +1,8 @@
 import test_tabs { BrowserTab, css, open_tab, wait }
-import ./helpers { FakeScroller, FakeSpeaker, every_other, listen_for, sounds_heard, starts_heard }
+import ./helpers {
+  FakeScroller, FakeSpeaker, every_other, listen_for, pitches_auditioned, sounds_heard,
+  starts_heard,
+}
 import ./roll { Scroller }
 import ./speaker { Speaker }
 
@@ -19,15 +22,13 @@ test "the tune that's played on the piano and adjusted is the one that's hidden"
   tab = written("C4 G4")
   for control in ["Longer", "Longer", "E5", "Shorter", "Lower", "C6"] { tab.click(control) }
   expect notes_in(tab) == "C4 G4 D♯5 C6" and tab.is_disabled("Higher")
-  expect sounds_heard()[..2].map(sound => sound.pitch) == [60, 67]
+  expect pitches_auditioned()[..2] == [60, 67]
 
-  before = sounds_heard().size
   tab.click("Hide it")
   tab.click("Play")
   listen_for(2s)
-  expect every_other(sounds_heard()[before..], 5).map(note => note.pitch) == [60, 67, 75, 84, 60]
-  starts = every_other(starts_heard()[before..], 5)
-  expect starts.map(start => start - starts[0]) == [0, 333, 1000, 1166, 1500]
+  expect every_other(sounds_heard(), 5).map(note => note.pitch) == [60, 67, 75, 84, 60]
+  expect every_other(starts_heard(), 5) == [0, 333, 1000, 1166, 1500]
 }
 
 test "a note goes in at the cursor, even before the first" {
@@ -116,7 +117,7 @@ test "a note is dragged to another pitch, as one step to undo" {
   tab.pointer_down()
   for _ in 0..2 { tab.point_at(css(".note"), 10, 2) }
   tab.pointer_up()
-  expect tab.is_visible("Note 1: A♯4, length 1") and sounds_heard().last()?.pitch == 70
+  expect tab.is_visible("Note 1: A♯4, length 1") and pitches_auditioned().last() == 70
   tab.click("Undo")
   expect notes_in(tab) == "E4"
 }
@@ -126,7 +127,7 @@ test "tapping sets the lengths and the tempo, unless it's canceled" {
   for control in ["Hear it", "Tap the rhythm", "Tap", "Tap", "Cancel"] { tab.click(control) }
   expect tab.value("Tempo") == "180" and Speaker.hush.calls.size == 1
 
-  before = sounds_heard().size
+  before = pitches_auditioned().size
   tab.click("Tap the rhythm")
   for gap in [600ms, 300ms, 600ms, 1800ms, 0ms] {
     tab.click("Tap")
@@ -134,7 +135,7 @@ test "tapping sets the lengths and the tempo, unless it's canceled" {
   }
 
   tab.click("Done")
-  expect sounds_heard()[before..].map(sound => sound.pitch) == [60, 62, 64, 67]
+  expect pitches_auditioned()[before..] == [60, 62, 64, 67]
   expect tab.is_visible("Note 2: D4, length ½") and tab.is_visible("Note 4: G4, length 3")
   expect tab.value("Tempo") == "100" and tab.count(css("dialog")) == 0
 }
@@ -151,10 +152,7 @@ test "a dotted rhythm plays back as it was tapped" {
   expect tab.value("Tempo") == "200" and notes_in(tab) == "C4 F4 F4 F4 C4 G4 E4 F4"
   expect tab.is_visible("Note 2: F4, length 1½") and tab.is_visible("Note 3: F4, length ½")
 
-  before = sounds_heard().size
   for control in ["Hide it", "Play"] { tab.click(control) }
   listen_for(5s)
-  starts = every_other(starts_heard()[before..], 9)
-  expect starts.map(start => start - starts[0])
-    == [0, 600, 1050, 1200, 2400, 3000, 3450, 3600, 4800]
+  expect every_other(starts_heard(), 9) == [0, 600, 1050, 1200, 2400, 3000, 3450, 3600, 4800]
 }

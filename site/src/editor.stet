@@ -21,7 +21,7 @@ pub fn move_cursor(to: Int) {
 
 pub fn audition(pitch: Pitch) {
   if Speaker.wake() {
-    Speaker.play(Sound { pitch, milliseconds: 300 }, Speaker.now())
+    Speaker.play_aside(Sound { pitch, milliseconds: 300 }, Speaker.now())
   }
 }
 

@@ -16,6 +16,7 @@ pub FakeSpeaker is Speaker {
   fn now(self) -> Int { Clock.now().ms() }
   fn play(self, _sound: Sound, _at: Int) {}
   fn hush(self) {}
+  fn play_aside(self, _sound: Sound, _at: Int) {}
 }
 
 // Measures nothing, so that a test of "Write a tune" can stay in the simulated browser.
@@ -31,6 +32,11 @@ pub fn listen_for(time: Duration) {
 }
 
 pub fn sounds_heard() -> List<Sound> { Speaker.play.calls.map(call => call.args.sound) }
+
+// The single notes that were played while writing.
+pub fn pitches_auditioned() -> List<Int> {
+  Speaker.play_aside.calls.map(call => call.args.sound.pitch)
+}
 
 // When each sound started, counting from the first.
 pub fn starts_heard() -> List<Int> {

@@ -1,6 +1,6 @@
 import random
 import test_tabs { BoundingBox, BrowserTab, css, open_blank_tab, open_tab, wait }
-import ./helpers { FakeSpeaker, click_all, sounds_heard }
+import ./helpers { FakeSpeaker, click_all, pitches_auditioned }
 import ./speaker { Speaker }
 import ./tune { pitch_name }
 
@@ -94,7 +94,7 @@ fn put_finger(tab: BrowserTab, key: Str, finger: Int) {
 }
 
 fn pitches_heard() -> Text {
-  sounds_heard().map(sound => pitch_name(sound.pitch)).join(" ")
+  pitches_auditioned().map(pitch => pitch_name(pitch)).join(" ")
 }
 
 test "fingers that overlap each write their note, and a swipe writes none" {

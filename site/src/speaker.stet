@@ -11,8 +11,11 @@ pub port Speaker {
   now() readonly -> Int
   play(sound: Sound, at: Int)
 
-  // Cuts off what's sounding, and what was still to come.
+  // Cuts off what `play` has sounding, and what was still to come.
   hush()
+
+  // Plays a sound to its end, whatever is hushed meanwhile.
+  play_aside(sound: Sound, at: Int)
 }
 
 pub data WebAudio {}
@@ -45,16 +48,7 @@ pub WebAudio is Speaker {
 
   fn play(self, sound: Sound, at: Int) {
     output = speaker.current else return
-    samples = synth.render(sound)
-    buffer = AudioBuffer(length: samples.size, sample_rate: synth.sample_rate)
-    buffer.copy_to_channel(samples, 0)
-    source = AudioBufferSourceNode(output.context, buffer: buffer)
-
-    // This node keeps a sound's power the same wherever it's panned.
-    panner = StereoPannerNode(output.context, pan: F64(sound.pan) / 100.0)
-    source.connect(panner)
-    panner.connect(output.volume)
-    source.start(F64(at) / 1000.0)
+    start(sound, output.context, output.volume, at)
   }
 
   // The old volume fades out, to avoid a click, and later sounds go through a new one.
@@ -63,6 +57,24 @@ pub WebAudio is Speaker {
     output.volume.gain.set_target_at_time(0, output.context.current_time, 0.01)
     speaker.current = Output(output.context)
   }
+
+  fn play_aside(self, sound: Sound, at: Int) {
+    context = speaker.current?.context else return
+    start(sound, context, context.destination, at)
+  }
+}
+
+fn start(sound: Sound, context: AudioContext, into: AudioNode, at: Int) {
+  samples = synth.render(sound)
+  buffer = AudioBuffer(length: samples.size, sample_rate: synth.sample_rate)
+  buffer.copy_to_channel(samples, 0)
+  source = AudioBufferSourceNode(context, buffer: buffer)
+
+  // This node keeps a sound's power the same wherever it's panned.
+  panner = StereoPannerNode(context, pan: F64(sound.pan) / 100.0)
+  source.connect(panner)
+  panner.connect(into)
+  source.start(F64(at) / 1000.0)
 }
 
 // A phone suspends its audio for a call, or when it's locked.

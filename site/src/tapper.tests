@@ -1,6 +1,6 @@
 import random
 import test_tabs { BrowserTab, css, open_tab, wait }
-import ./helpers { FakeScroller, FakeSpeaker, starts_heard }
+import ./helpers { FakeScroller, FakeSpeaker }
 import ./roll { Scroller }
 import ./speaker { Speaker }
 
@@ -71,7 +71,7 @@ test "a note starts when the pad is struck, whatever strikes it and however long
   striker = each(Striker.all)
   var rng = random.new(each(0..2))
   tab = ready_to_tap()
-  before = starts_heard().size
+  before = Speaker.play_aside.calls.size
   for gap in [500ms, 250ms, 750ms, 500ms, 500ms, 100ms] {
     held = gap * rng.between(1, 9) / 10
     strike(tab, striker, held)
@@ -80,7 +80,7 @@ test "a note starts when the pad is struck, whatever strikes it and however long
 
   tab.click("Done")
   expect rhythm_in(tab) == "1 ½ 1½ 1 1 at 120"
-  starts = starts_heard()[before..]
+  starts = Speaker.play_aside.calls[before..].map(call => call.args.at)
   expect starts.map(start => start - starts[0]) == [0, 500, 750, 1500, 2000]
 }
 
