@@ -5,6 +5,7 @@ import ./helpers {
 }
 import ./roll { Scroller }
 import ./speaker { Speaker }
+import ./tune { pitch_name }
 
 with test_tabs, Speaker = FakeSpeaker {}, Scroller = FakeScroller {}
 
@@ -155,4 +156,19 @@ test "a dotted rhythm plays back as it was tapped" {
   for control in ["Hide it", "Play"] { tab.click(control) }
   listen_for(5s)
   expect every_other(starts_heard(), 9) == [0, 600, 1050, 1200, 2400, 3000, 3450, 3600, 4800]
+}
+
+test "on any lap, the tune goes on from where it was, with a change in it" {
+  (laps, control) = (each(0, 1, 3), each("C6", "Delete", "Longer", "Lower"))
+  tab = written("C4 D4 E4 F4 G4 A4")
+  tab.click("Hear it")
+
+  // A lap takes two seconds, and this is between the second note and the third.
+  listen_for(2s * laps + 700ms)
+  before = sounds_heard().size
+  tab.click(control)
+  listen_for(4s)
+  pitches = sounds_heard()[before..].map(sound => pitch_name(sound.pitch))
+  lap = notes_in(tab).split(' ').list()
+  expect pitches[..lap.size].join(" ") == "{lap[2..].join(" ")} C4 D4"
 }
