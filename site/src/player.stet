@@ -1,10 +1,11 @@
 // Plays a weave in a loop, by handing each sound to the speaker a little before it's due.
 import widgets/toasts
-import ./mix { sound_at, start_of }
+import ./mix { lap_time, sound_at, start_of }
 import ./plan { Plan }
 import ./playhead { Playhead }
 import ./separation { Destination, Separation }
 import ./speaker { Speaker }
+import ./tune { Tune }
 import ./weave { Weave }
 
 // What to do with the decoys. At `tune_alone` they're left out.
@@ -54,6 +55,9 @@ pub helper player(
   pub live elapsed = @playhead.time
 
   var played = Playhead {}
+
+  // The tune whose laps `played` counts.
+  var looped: Tune = weave.tune
 
   // How often "From the top" has been pressed since the last pause.
   var restarts = 0
@@ -111,6 +115,10 @@ pub helper player(
 
     // A loop that was asked for from the top loses no note, even if another tab moves the clock on.
     @played = if @restarts > 0 { @played.with_time(@elapsed) } else { @playhead }
+
+    // If the laps gone by were counted again with other notes, the loop would jump.
+    if weave.tune.notes != @looped.notes { @played = @played.without_laps(lap_time(@looped)) }
+    @looped = weave.tune
     var next: Size = 0
     while start_of(weave.tune, next) < @played.position() { next += 1 }
     @step = next

@@ -25,3 +25,11 @@ pub fn Playhead.with_time(self, time: Int) -> Playhead {
 
   Playhead { time, top: time - @position() }
 }
+
+// Forgets the laps that have gone by, and keeps the clock and the place in the lap.
+pub fn Playhead.without_laps(self, lap_time: Int) -> Playhead {
+  require lap_time > 0
+  claim result.time == @time and result.position() == @position() % lap_time
+
+  Playhead { time: @time, top: @time - @position() % lap_time }
+}
