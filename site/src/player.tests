@@ -1,13 +1,14 @@
 import random
-import test_tabs { BrowserTab, css, open_tab, role }
-import ./helpers { FakeSpeaker, listen_for }
+import test_tabs { BrowserTab, css, open_tab, role, wait }
+import ./helpers { FakeScroller, FakeSpeaker, catch_up, click_all, listen_for, stop_after }
 import ./mix { Sound }
 import ./plan { Ramp }
 import ./puzzle { Puzzle }
+import ./roll { Scroller }
 import ./separation { Cue, Direction, Instrument, Side }
 import ./tune { Note, Tune }
 
-with test_tabs, Speaker = FakeSpeaker {}
+with test_tabs, Speaker = FakeSpeaker {}, Scroller = FakeScroller {}
 
 // The tune and its reveal are short, so that a few seconds reach another lap and move the decoys.
 fn random_puzzle(edit rng: random.Rng) -> Puzzle {
@@ -115,4 +116,42 @@ fn is_played_from(
   }
 
   true
+}
+
+fn is_lit(tab: BrowserTab, step: Int) -> Bool {
+  strand = if step % 2 == 0 { "tune" } else { "decoys" }
+  tab.count(css(".{strand} g:nth-of-type({step / 2 + 1}) .lit")) == 1
+}
+
+// Presses a button. Returns how long its first sound took to start, and a step's bead to light.
+fn waits_after(tab: BrowserTab, button: Str, step: Int) -> (Int, Int) {
+  (pressed, before) = (Clock.now().ms(), Speaker.play.calls.size)
+  tab.click(button)
+  for _ in 0..100 {
+    if is_lit(tab, step) { break }
+    wait(20ms)
+  }
+
+  lit = Clock.now().ms()
+  listen_for(2s)
+  (Speaker.play.calls[before].args.at - pressed, lit - pressed)
+}
+
+test "after a pause in a friend's slow note, the next bead waits for its sound" {
+  tab = open_tab("/#AAEAAAEtKGQBFFABCkYBUAQHJz9nU2xvdwE")
+  stop_after(tab, 300ms)
+  (sound, bead) = waits_after(tab, "Keep listening", 1)
+  expect sound == 1260 and sound <= bead <= sound + 100
+}
+
+test "after a pause in a long note on Listen, the next bead waits for its sound" {
+  tab = open_tab("/")
+  click_all(tab, ["Write a tune", "When the Saints Go Marching In", "Hide it", "Play"])
+
+  // The fourth note starts at 818 ms, and its decoy at 1363.
+  listen_for(800ms)
+  catch_up(40ms)
+  tab.click("Pause")
+  (sound, bead) = waits_after(tab, "Play", 7)
+  expect sound == 583 and sound <= bead <= sound + 100
 }
