@@ -6,6 +6,7 @@ import ./plan { Ramp }
 import ./puzzle { Puzzle }
 import ./roll { Scroller }
 import ./separation { Cue, Direction, Instrument, Side }
+import ./set_link { SetLink }
 import ./tune { Note, Tune }
 
 with test_tabs, Speaker = FakeSpeaker {}, Scroller = FakeScroller {}
@@ -154,4 +155,54 @@ test "after a pause in a long note on Listen, the next bead waits for its sound"
   tab.click("Pause")
   (sound, bead) = waits_after(tab, "Play", 7)
   expect sound == 583 and sound <= bead <= sound + 100
+}
+
+test "however a round goes on, a bead lights with its sound, and never before it" {
+  set_time_limit(120s)
+  var rng = random.new(each(0..6))
+  puzzle = random_puzzle(edit rng)
+  beads = 2 * puzzle.tune.notes.size
+  tab = open_tab("/#{SetLink { puzzles: [puzzle, puzzle] }.code()}")
+  var top = 0
+  for way in ["Start", "Keep listening", "From the top", "reload", "Keep listening"] {
+    if way == "reload" { tab.reload() }
+    if way == "From the top" { top = time_in(tab) }
+    var first = 0
+    while top + start_of(puzzle.tune, first) < time_in(tab) { first += 1 }
+    before = Speaker.play.calls.size
+    tab.click(if way == "From the top" { way } else { css(".buzzer") })
+    for _ in 0..rng.between(5, 80) {
+      // The bead is that of the latest sound, either now or a tenth of a second ago.
+      starts = Speaker.play.calls[before..].map(call => call.args.at)
+      started = starts.count(start => start <= Clock.now().ms())
+      long_started = starts.count(start => start <= Clock.now().ms() - 100)
+      var is_right = long_started == 0 and tab.count(css(".lit")) == 0
+      for count in max(long_started, 1)..=started {
+        if is_lit(tab, (first + count - 1) % beads) { is_right = true }
+      }
+
+      expect is_right
+      wait(20ms)
+    }
+
+    tab.click("I know it!")
+  }
+}
+
+// A browser's audio clock stands still until its sound device has woken.
+data SlowToWake {}
+
+SlowToWake is Speaker {
+  fn wake(self) -> Bool { true }
+  fn now(self) -> Int { 0 }
+  fn play(self, _sound: Sound, _at: Int) {}
+  fn hush(self) {}
+  fn play_aside(self, _sound: Sound, _at: Int) {}
+}
+
+test "no bead lights while the speaker has yet to start" with Speaker = SlowToWake {} {
+  tab = open_tab("/")
+  tab.click(each("Play", "From the top"))
+  listen_for(500ms)
+  expect tab.is_visible("Pause") and tab.count(css(".lit")) == 0
 }
