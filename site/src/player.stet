@@ -65,10 +65,11 @@ pub helper player(
   // A tab whose sound was suspended skips ahead, or it would play with its clock standing still.
   live is_left_behind = heard.time - @played.time > 1000
 
-  var step: Size = 0
+  // This is none until the speaker reaches the first sound, which may be most of a long note away.
+  var step: Size? = none
 
   // The step of the loop that's sounding.
-  pub live lit: Int? = if @is_playing { @step % (2 * weave.tune.notes.size) } else { none }
+  pub live lit: Int? = @step.map(reached => reached % (2 * weave.tune.notes.size))
 
   pub live apart = separation_at(@elapsed)
 
@@ -80,12 +81,12 @@ pub helper player(
   pub fn play_from_the_top() {
     play()
     @played = @played.from_the_top()
-    @step = 0
     @restarts += 1
   }
 
   pub fn pause() {
     @is_playing = false
+    @step = none
     @restarts = 0
   }
 
@@ -121,7 +122,8 @@ pub helper player(
     @looped = weave.tune
     var next: Size = 0
     while start_of(weave.tune, next) < @played.position() { next += 1 }
-    @step = next
+    var next_to_light = next
+    @step = none
     var origin = Speaker.now() + lead_in_ms - @played.position()
     loop {
       now = Speaker.now()
@@ -134,7 +136,11 @@ pub helper player(
       }
 
       @played.time = max(@played.time, @played.top + now - origin)
-      while start_of(weave.tune, @step + 1) <= @played.position() { @step += 1 }
+      while origin + start_of(weave.tune, next_to_light) <= now {
+        @step = next_to_light
+        next_to_light += 1
+      }
+
       await sleep(20ms)
     }
   }

@@ -37,10 +37,12 @@ test "the top bead is the first to light, and the next follows when it sounds" {
   listen_for(2s)
   if each(false, true) { tab.click("Pause") }
   tab.click("From the top")
-  expect is_top_bead_lit(tab)
+  expect tab.count(css(".lit")) == 0
 
-  // The page sees the fake's clock one wait late. So it's 140 ms into the loop here, and then 240.
-  listen_for(300ms)
+  // The page sees the fake's clock one wait late. So it's 40 ms into the loop, then 140 and 240.
+  listen_for(200ms)
+  expect is_top_bead_lit(tab)
+  listen_for(100ms)
   expect is_top_bead_lit(tab)
   listen_for(100ms)
   expect tab.count(css(".decoys g:first-of-type .lit")) == 1
