@@ -48,6 +48,12 @@ UNDER_THE_BUTTON = """(() => {
     return [...met]
 })()"""
 
+WIDTH_OF_ITS_WORDS = """(() => {
+    const words = document.createRange()
+    words.selectNodeContents(document.querySelector(".from-the-top button"))
+    return words.getBoundingClientRect().width
+})()"""
+
 
 def middle(box):
     return (box["top"] + box["bottom"]) / 2
@@ -131,7 +137,8 @@ class RingTest(PageTest):
         self.click("Start")
 
         # The ring is just too small to hold the button in the third, and just large enough next.
-        for width, height in [(320, 640), (360, 740), (1280, 719), (1280, 720), (1920, 1080)]:
+        sizes = [(320, 640), (360, 740), (1280, 719), (1280, 720), (1280, 800), (1920, 1080)]
+        for width, height in sizes:
             with self.subTest(width=width, height=height):
                 self.send(
                     "Emulation.setDeviceMetricsOverride",
@@ -140,8 +147,9 @@ class RingTest(PageTest):
                 self.assertEqual(self.evaluate(UNDER_THE_BUTTON), [])
                 ring, big, small = map(self.box, [".ring > svg", ".buzzer", ".from-the-top button"])
                 self.assertAlmostEqual(middle(big), middle(ring), delta=1)
-                self.assertTrue(big["bottom"] < small["top"] < ring["bottom"] + 12)
+                self.assertTrue(big["bottom"] + 8 < small["top"] < ring["bottom"] + 12)
                 self.assertGreaterEqual(small["height"], 40 if width < 400 else 24)
+                self.assertGreaterEqual(small["width"] - self.evaluate(WIDTH_OF_ITS_WORDS), 2 * 9)
 
     def test_two_hidden_songs_of_fourteen_notes_are_the_same_to_the_pixel(self):
         def seen(screen, song):

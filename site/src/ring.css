@@ -42,10 +42,11 @@ svg { display: block; width: 100%; overflow: visible }
 .from-the-top { display: grid; justify-content: center; height: 2.5rem; margin-top: 2cqw }
 .from-the-top button { height: 100%; border: 1px solid var(--input); border-radius: 99px }
 
-/* In a large one it fits between the biggest round button and the nearest that a bead can come. */
+/* In a large one it fits between a round's big button and the nearest that a bead can come. */
 @container (min-width: 34rem) {
-  .from-the-top { position: absolute; inset: calc(50% + 13.5cqw) 0 auto; height: 4.5cqw; margin: 0 }
-  .from-the-top button { width: 14.5cqw; min-height: 0; padding: 0; font-size: 2.2cqw }
+  .hub > :global(.buzzer) { width: 22cqw; height: 22cqw; font-size: 3.7cqw }
+  .from-the-top { position: absolute; inset: calc(50% + 12.6cqw) 0 auto; height: 4.5cqw; margin: 0 }
+  .from-the-top button { width: 16.4cqw; min-height: 0; padding: 0; font-size: 2.1cqw }
 }
 
 @media (prefers-reduced-motion: reduce) {
