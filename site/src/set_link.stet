@@ -56,7 +56,6 @@ fn SetLink.body(self) -> Text {
   for at, sent in @puzzles {
     invariant body.size <= 500 * (at + 1)
     invariant body.bytes.parts('.').size == at + 1
-    invariant at == 0 or ends_as_base64(body)
 
     code = sent.code()
     body.add(".{code}")
@@ -79,16 +78,7 @@ pub fn SetLink.from_code(code: Str) -> SetLink? {
     if unsealed(code) is some(body) and spells(body, sent) { result == sent }
   }
 
-  body = try unsealed(code)
-  proof ends_as_its_last_part(body)
-  read_parts(body.split('.').list())
-}
-
-proof fn ends_as_its_last_part(body: [u8]) {
-  spec parts = body.parts('.')
-  claim if ends_as_base64(parts[parts.size - 1]) { ends_as_base64(body) }
-
-  if body.find('.') is some(dot) { ends_as_its_last_part(body[dot + 1..]) }
+  read_parts((try unsealed(code)).split('.').list())
 }
 
 fn read_parts(parts: [Str]) -> SetLink? {
