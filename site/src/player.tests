@@ -206,3 +206,44 @@ test "no bead lights while the speaker has yet to start" with Speaker = SlowToWa
   listen_for(500ms)
   expect tab.is_visible("Pause") and tab.count(css(".lit")) == 0
 }
+
+// A bead that was lit, and when. The top one is 0, and decoys' are odd.
+data Glimpse { time: Int, bead: Int }
+
+// Lets time pass, and notes which bead is lit every 20 ms.
+fn watch(tab: BrowserTab, time: Duration, edit seen: List<Glimpse>) {
+  end = Clock.now() + time
+  while Clock.now() < end {
+    if tab.count(css(".lit")) > 0 {
+      beads = tab.count(css(".bead"))
+      var bead = seen.last()?.bead else 0
+      while not is_lit(tab, bead) { bead = (bead + 1) % beads }
+      seen.push(Glimpse { time: Clock.now().ms(), bead })
+    }
+
+    wait(min(20ms, end - Clock.now()))
+  }
+}
+
+fn is_lit_in_time(bead: Int, start: Int, seen: [Glimpse]) -> Bool {
+  seen.any(glimpse => glimpse.bead == bead and start <= glimpse.time <= start + 100)
+}
+
+test "on a result, a decoy that Alone left out never lights after a switch" {
+  (choice, after) = (each("Hidden", "As you stopped it"), each(1400ms, 2s))
+  tab = open_tab("/#AAEAAAEtKGQBFFABCkYBUAQHJz9nU2xvdwE")
+  click_all(tab, ["Start", "I know it!", "Show me the answer"])
+  before = Speaker.play.calls.size
+  var seen = List<Glimpse>()
+  tab.click("Alone")
+  watch(tab, after, edit seen)
+  tab.click(choice)
+  watch(tab, 5s - after, edit seen)
+
+  calls = Speaker.play.calls[before..]
+  top = calls[0].args.at
+  expect calls.map(call => (call.args.sound.pitch, call.args.at - top))
+    == [(60, 0), (64, 3000), (71, 4500)]
+  expect seen.count(glimpse => glimpse.bead == 1) == 0
+  expect is_lit_in_time(2, top + 3000, seen) and is_lit_in_time(3, top + 4500, seen)
+}
