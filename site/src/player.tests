@@ -7,6 +7,7 @@ import ./puzzle { Puzzle }
 import ./roll { Scroller }
 import ./separation { Cue, Direction, Instrument, Side }
 import ./set_link { SetLink }
+import ./songbook { Song }
 import ./tune { Note, Tune }
 
 with test_tabs, Speaker = FakeSpeaker {}, Scroller = FakeScroller {}
@@ -246,4 +247,76 @@ test "on a result, a decoy that Alone left out never lights after a switch" {
     == [(60, 0), (64, 3000), (71, 4500)]
   expect seen.count(glimpse => glimpse.bead == 1) == 0
   expect is_lit_in_time(2, top + 3000, seen) and is_lit_in_time(3, top + 4500, seen)
+}
+
+// Checks the beads against the sounds since the top, which are the speaker's calls from `first` on.
+// Each of `alone` is a span of time for which the decoys weren't on show.
+fn expect_beads_follow_sounds(tune: Tune, first: Size, seen: [Glimpse], alone: [(Int, Int)]) {
+  calls = Speaker.play.calls[first..]
+  top = calls[0].args.at
+  beads = 2 * tune.notes.size
+
+  // Every note is played once, at its own time and pitch. Only a decoy may be missing.
+  var sounds = List<Glimpse>(), step = 0
+  for call in calls {
+    if step % 2 == 1 and call.args.at != top + start_of(tune, step) { step += 1 }
+    expect call.args.at == top + start_of(tune, step)
+    if step % 2 == 0 {
+      expect call.args.sound.pitch == tune.notes[step % beads / 2].pitch
+    }
+
+    sounds.push(Glimpse { time: call.args.at, bead: step % beads })
+    step += 1
+  }
+
+  expect top + start_of(tune, step + step % 2) > Clock.now().ms()
+
+  // A bead that's lit is that of the latest sound, either then or a tenth of a second before.
+  for glimpse in seen {
+    started = sounds.count(sound => sound.time <= glimpse.time)
+    long_started = sounds.count(sound => sound.time <= glimpse.time - 100)
+    expect sounds[max(long_started - 1, 0)..started].map(sound => sound.bead).has(glimpse.bead)
+  }
+
+  for sound in sounds {
+    is_hidden = sound.bead % 2 == 1
+      and alone.any(((from, to)) => from <= sound.time + 100 and sound.time < to)
+    if not is_hidden and sound.time + 100 < Clock.now().ms() {
+      expect is_lit_in_time(sound.bead, sound.time, seen)
+    }
+  }
+}
+
+test "whenever Tune alone is switched off, the beads are those of the sounds" {
+  set_time_limit(120s)
+  (control, moment) = (each("Tune alone", "Hide it again"), each(0..10))
+  tab = open_tab("/")
+  var seen = List<Glimpse>()
+  click_all(tab, ["Tune alone", "Play"])
+  watch(tab, 700ms + 35ms * moment, edit seen)
+  tab.click(control)
+  switched = Clock.now().ms()
+  watch(tab, 1s, edit seen)
+  expect_beads_follow_sounds(Song.jacques.tune(), 0, seen, [(0, switched)])
+  expect seen.any(glimpse => glimpse.bead % 2 == 1) and Speaker.hush.calls.is_empty()
+}
+
+test "however the decoys come and go, the beads are those of the sounds, and the tune goes on" {
+  set_time_limit(120s)
+  var rng = random.new(each(0..8))
+  puzzle = random_puzzle(edit rng)
+  tab = open_tab("/#{puzzle.code()}")
+  click_all(tab, ["Start", "I know it!", "Show me the answer"])
+  (first, hushes) = (Speaker.play.calls.size, Speaker.hush.calls.size)
+  var seen = List<Glimpse>(), alone = List<(Int, Int)>()
+  for _ in 0..20 {
+    choice = ["Alone", "Alone", "Hidden", "As you stopped it"][rng.below(4)]
+    pressed = Clock.now().ms()
+    tab.click(choice)
+    watch(tab, 10ms * rng.between(1, 70), edit seen)
+    if choice == "Alone" { alone.push((pressed, Clock.now().ms())) }
+  }
+
+  expect_beads_follow_sounds(puzzle.tune, first, seen, alone)
+  expect Speaker.hush.calls.size == hushes
 }
