@@ -68,7 +68,7 @@ pub helper player(
   // This is none until the speaker reaches the first sound, which may be most of a long note away.
   var step: Size? = none
 
-  // The step of the loop that's sounding.
+  // The step of the loop that was the last to sound.
   pub live lit: Int? = @step.map(reached => reached % (2 * weave.tune.notes.size))
 
   pub live apart = separation_at(@elapsed)
@@ -122,7 +122,9 @@ pub helper player(
     @looped = weave.tune
     var next: Size = 0
     while start_of(weave.tune, next) < @played.position() { next += 1 }
-    var next_to_light = next
+
+    // The course may change before a step is due, so the beads go by what was handed over.
+    var to_light = Deque<Size>()
     @step = none
     var origin = Speaker.now() + lead_in_ms - @played.position()
     loop {
@@ -131,14 +133,17 @@ pub helper player(
       // If the page was too busy to keep up, the loop goes on late, and loses no note.
       origin = max(origin, now - start_of(weave.tune, next))
       while origin + start_of(weave.tune, next) < now + reach_ms() {
-        hand_over(next, origin)
+        if course is not :tune_alone or next % 2 == 0 {
+          hand_over(next, origin)
+          to_light.push_back(next)
+        }
+
         next += 1
       }
 
       @played.time = max(@played.time, @played.top + now - origin)
-      while origin + start_of(weave.tune, next_to_light) <= now {
-        @step = next_to_light
-        next_to_light += 1
+      while to_light.first() is some(due) and origin + start_of(weave.tune, due) <= now {
+        @step = to_light.pop_front()
       }
 
       await sleep(20ms)
@@ -146,8 +151,6 @@ pub helper player(
   }
 
   fn hand_over(due: Size, origin: Int) {
-    if course is :tune_alone and due % 2 == 1 { return }
-
     // A reveal goes by the clock, wherever the loop is.
     time = @played.top + start_of(weave.tune, due)
     play_step(weave, due, separation_at(time), destination, origin)
