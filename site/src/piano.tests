@@ -185,3 +185,101 @@ test "however the presses overlap, each sounds and is written once, in the order
   expect notes_in(tab) == pressed.filter_map(key => key).join(" ")
   expect pitches_heard() == notes_in(tab)
 }
+
+// Moves the page up or down, by little enough that all of the piano stays in sight at 390 by 844.
+fn move_page(tab: BrowserTab) {
+  before = tab.bounding_box(css(".piano")).y
+  tab.scroll_by(css(".piano"), 0, if before > 500.0 { 60 } else { -60 })
+  wait(20ms)
+  expect tab.bounding_box(css(".piano")).y != before
+}
+
+test "however the page moves, only a finger that goes down within a fifth of a second is left out" {
+  set_time_limit(120s)
+  var rng = random.new(each(0..4))
+  tab = blank_on_a_touch_screen(390, 844)
+
+  // Every press that counts, and for each finger that's down, which of them it is, if any.
+  var pressed = List<Text>(), held = Map<Int, Int?>()
+  var moved = Clock.now() - 1s
+  for _ in 0..24 {
+    if rng.below(3) == 0 {
+      move_page(tab)
+      moved = Clock.now()
+    }
+
+    // The page hears of a move with its next frame, so the very edge isn't tried.
+    wait([0ms, 50ms, 150ms][rng.below(3)])
+    if 150ms < Clock.now() - moved < 220ms { wait(70ms) }
+
+    (key, letter) = lettered_keys[rng.below(lettered_keys.size)]
+    finger = rng.between(1, 2)
+    match rng.below(9) {
+      0 => tab.click(key)
+      1 => tab.press_in(key, if finger == 1 { "enter" } else { "space" })
+      2 => tab.press(letter)
+      _ if held.has(finger) => {
+        tab.finger_up(finger: finger)
+        _ = held.swap_remove(finger)
+        continue
+      }
+      else => {
+        put_finger(tab, key, finger)
+        held[finger] = if Clock.now() - moved < 200ms { none } else { pressed.size }
+        if held[finger] is none { continue }
+      }
+    }
+
+    pressed.push(key)
+
+    // Only a finger that counts holds up the presses after it.
+    expect notes_in(tab)
+      == pressed[..held.values().filter_map(at => at).min() else pressed.size].join(" ")
+  }
+
+  for finger, _ in held { tab.finger_up(finger: finger) }
+  expect notes_in(tab) == pressed.join(" ") and pitches_heard() == notes_in(tab)
+}
+
+test "no tap is lost while the notes scroll to follow them" {
+  set_time_limit(120s)
+  tab = blank_on_a_touch_screen(390, 844)
+  keys = "C4 D4 E4 F4 G4 ".repeat(4)
+  for key in keys.words() {
+    tab.tap(key)
+    wait(100ms)
+  }
+
+  expect notes_in(tab) == keys.trim() and pitches_heard() == notes_in(tab)
+  expect tab.bounding_boxes(css(".note"))[0].x < 0.0
+}
+
+test "a click and a letter write just after the wheel has moved the page" {
+  tab = blank()
+  tab.resize(1280, 600)
+  before = tab.bounding_box("G4").y
+  tab.scroll_by(css("h2"), 0, 200)
+  wait(30ms)
+  expect tab.bounding_box("G4").y < before
+  tab.click("G4")
+  tab.press("a")
+  expect notes_in(tab) == "G4 C4"
+}
+
+test "a finger that stops the page on a written note or the tempo changes nothing" {
+  set_time_limit(120s)
+  (target, is_moving) = (each(css(".note", text: "E4"), "Tempo"), each(true, false))
+  tab = blank_on_a_touch_screen(390, 844)
+  click_all(tab, ["C4", "E4", "G4"])
+  tab.scroll_by(css(".piano"), 0, 200)
+  wait(if is_moving { 50ms } else { 300ms })
+  tab.finger_down(target, 20, 12)
+  tab.finger_move(target, 20, -8)
+  tab.finger_up()
+  wait(1s)
+  tab.tap("C5")
+  is_unchanged = notes_in(tab) == "C4 E4 G4 C5"
+    and pitches_heard() == notes_in(tab)
+    and tab.value("Tempo") == "180"
+  expect is_unchanged == is_moving
+}
