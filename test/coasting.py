@@ -16,7 +16,9 @@ WATCH = """
     }
 
     window.movedAt = 0
-    addEventListener("scroll", event => (movedAt = event.timeStamp))
+    for (const view of [window, visualViewport]) {
+        view.addEventListener("scroll", event => (movedAt = event.timeStamp))
+    }
     addEventListener("pointerdown", ({ target, timeStamp }) => {
         window.landing = { on: target.closest("button")?.ariaLabel, still: timeStamp - movedAt }
     }, true)
@@ -56,21 +58,26 @@ class CoastingTest(PageTest):
     def flick(self, pixels):
         """Starts from the top of the page if the finger goes up, and otherwise from its foot."""
         self.evaluate(f"scrollTo(0, {0 if pixels < 0 else 'document.body.scrollHeight'})")
+        self.swipe(self.size[0] / 2, self.size[1] / 2, down=pixels)
+
+    def swipe(self, x, y, across=0, down=0):
         self.wait_until_still()
-        x, y = (side / 2 for side in self.size)
 
         # The browser takes the speed from these times, so it's the same on any machine.
         began = time.time()
         self.finger("touchStart", (x, y), timestamp=began)
         for step in range(1, 6):
-            self.finger("touchMove", (x, y + pixels * step / 5), timestamp=began + 0.02 * step)
+            place = (x + across * step / 5, y + down * step / 5)
+            self.finger("touchMove", place, timestamp=began + 0.02 * step)
         self.finger("touchEnd", timestamp=began + 0.1)
 
     def touch(self, key):
-        box = self.evaluate(
-            f"document.querySelector('[aria-label={key}]').getBoundingClientRect().toJSON()"
-        )
-        self.finger("touchStart", (box["x"] + box["width"] / 2, box["y"] + box["height"] / 2))
+        middle = self.evaluate(f"""{{
+            const box = document.querySelector("[aria-label={key}]").getBoundingClientRect()
+            const {{ offsetLeft, offsetTop }} = visualViewport
+            Array(box.x + box.width / 2 - offsetLeft, box.y + box.height / 2 - offsetTop)
+        }}""")
+        self.finger("touchStart", middle)
         time.sleep(0.08)
         self.finger("touchEnd")
         self.settle()
@@ -105,6 +112,19 @@ class CoastingTest(PageTest):
         self.wait_until_still()
         self.touch("G4")
         self.assert_written("G4")
+
+    def test_a_touch_that_stops_a_zoomed_page_going_sideways_writes_nothing(self):
+        for _ in range(MOST_TRIES):
+            self.start_afresh(390, 844)
+            self.send("Emulation.setPageScaleFactor", pageScaleFactor=2)
+            self.evaluate("""document.querySelector("[aria-label=C4]")
+                .scrollIntoView({ block: "center", inline: "end" })""")
+            self.swipe(150, 210, across=-60)
+            time.sleep(0.1)
+            landing = self.touch("G4")
+            if landing.get("on") and landing["still"] < 50:
+                return self.assert_written()
+        self.fail("the finger never landed on a key while the page was coasting")
 
 
 unittest.main()

@@ -24,6 +24,7 @@ pub data FakeScroller {}
 
 pub FakeScroller is Scroller {
   fn show_cursor(self) {}
+  fn watch_page(self) {}
 }
 
 // The fake's clock catches up only when a wait ends, so to the page, one long wait is a stall.

@@ -2,6 +2,7 @@
 import browser
 import ./editor
 import ./presses { Finger, Press, take_finished }
+import ./scrolling { stops_the_page }
 import ./tune { Pitch, highest_key, is_black_key, lowest_key, pitch_name }
 
 // The computer's keys, from the lowest pitch up, in the shape of a piano's.
@@ -40,6 +41,7 @@ fn put_down(pointer: PointerEvent, pitch: Pitch) {
     @waiting.retain(press => press.finger is none)
   }
 
+  if stops_the_page(pointer) { return }
   finger = Finger { id: pointer.id, x: pointer.client_x, y: pointer.client_y }
   @waiting.push(Press { pitch, finger })
 }

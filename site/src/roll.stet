@@ -2,6 +2,7 @@
 // another pitch.
 import browser
 import ./editor
+import ./scrolling { stops_the_page }
 import ./tune { Note, Pitch, highest_key, length_name, lowest_key, pitch_name }
 
 const semitone_pixels = 6
@@ -10,6 +11,7 @@ const pixels_beside_cursor = 80
 // This is a port so that a test can do without it, since measuring needs a real browser.
 pub port Scroller {
   show_cursor()
+  watch_page()
 }
 
 pub data MeasuredScroller {}
@@ -23,6 +25,8 @@ pub MeasuredScroller is Scroller {
     most = F64(cursor - pixels_beside_cursor)
     roll.scroll_left = min(max(roll.scroll_left, least), most)
   }
+
+  fn watch_page(self) { scrolling.watch_page() }
 }
 
 // A drag changes the tune only when it's let go.
@@ -77,7 +81,7 @@ pub view Roll(notes: [Note], sounding: Int?) {
           class="note"
           style.bottom="{(pitch - lowest_key) * semitone_pixels}px"
           on.pointerdown={
-            if event.button == 0 {
+            if event.button == 0 and not stops_the_page(event) {
               @drag = Drag { at, start_y: event.client_y, pitch: note.pitch }
             }
           }

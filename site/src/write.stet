@@ -2,13 +2,17 @@
 import icons { Icon }
 import ./composer { Composer }
 import ./editor
+import ./roll { Scroller }
+import ./scrolling { stops_the_page }
 import ./sheet { Sheet, Title, most_title_characters, sheet_of }
 import ./songbook { Song }
 import ./studio
-import ./tune { fastest_tempo, slowest_tempo }
+import ./tune { Tempo, fastest_tempo, slowest_tempo }
 import ./your_tunes { YourTunes }
 
 pub view Write(on.done) {
+  task watch_page { Scroller.watch_page() }
+
   <div class="write">
     <hgroup>
       <h2>"Write a tune that your friend knows."</h2>
@@ -28,18 +32,7 @@ pub view Write(on.done) {
     <Composer/>
     <div class="details">
       <TitleField/>
-      <label>
-        "Tempo: {studio.sheet.tempo} beats a minute"
-        <input
-          type="range"
-          aria-label="Tempo"
-          min={slowest_tempo}
-          max={fastest_tempo}
-          step="5"
-          value={studio.sheet.tempo}
-          on.input={studio.revise(Sheet { ..studio.sheet, tempo: value }, field: :tempo)}
-        />
-      </label>
+      <TempoField/>
       <button class="primary" disabled={studio.weave is none} on.click={on.done()}>
         "Hide it"<Icon name={icons.arrow_right}/>
       </button>
@@ -61,6 +54,33 @@ view TitleField() {
       maxlength={most_title_characters}
       value={studio.sheet.title}
       on.input={rename(value)}
+    />
+  </label>
+}
+
+view TempoField() {
+  // A browser's slider jumps to any finger that lands on it.
+  var is_stopping_page = false
+
+  fn set_tempo(tempo: Tempo) {
+    if not @is_stopping_page {
+      studio.revise(Sheet { ..studio.sheet, tempo }, field: :tempo)
+    }
+  }
+
+  <label>
+    "Tempo: {studio.sheet.tempo} beats a minute"
+    <input
+      type="range"
+      aria-label="Tempo"
+      min={slowest_tempo}
+      max={fastest_tempo}
+      step="5"
+      value={studio.sheet.tempo}
+      on.pointerdown={@is_stopping_page = stops_the_page(event)}
+      on.pointerup={@is_stopping_page = false}
+      on.pointercancel={@is_stopping_page = false}
+      on.input={set_tempo(value)}
     />
   </label>
 }
