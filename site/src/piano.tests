@@ -283,3 +283,17 @@ test "a finger that stops the page on a written note or the tempo changes nothin
     and tab.value("Tempo") == "180"
   expect is_unchanged == is_moving
 }
+
+test "a finger on a key presses nothing else, though the page moves a button under it" {
+  set_time_limit(120s)
+  tab = blank_on_a_touch_screen(390, 844)
+  move_page(tab)
+  wait(1s)
+  (key, button) = (tab.bounding_box("C♯4"), tab.bounding_box("Lower"))
+  expect button.x < key.x + 15.0 < button.x + button.width
+  put_finger(tab, "C♯4", 1)
+  tab.scroll_by(css(".piano"), 0, button.y + button.height / 2.0 - (key.y + 30.0))
+  wait(50ms)
+  tab.finger_up()
+  expect notes_in(tab) == "C♯4" and pitches_heard() == "C♯4"
+}
