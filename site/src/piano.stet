@@ -2,7 +2,7 @@
 import browser
 import ./editor
 import ./presses { Finger, Press, take_finished }
-import ./scrolling { stops_the_page }
+import ./scrolling { has_moved_since, stops_the_page }
 import ./tune { Pitch, highest_key, is_black_key, lowest_key, pitch_name }
 
 // The computer's keys, from the lowest pitch up, in the shape of a piano's.
@@ -23,6 +23,9 @@ var waiting = List<Press>()
 // Whether the last pointer to let go of a key was a finger. Not every browser's click says so.
 var was_touched = false
 
+// When the latest finger went down.
+var touched_at = 0.0
+
 pub fn strike(pitch: Pitch) {
   @waiting.push(Press { pitch })
   write_finished()
@@ -35,6 +38,7 @@ fn write_finished() {
 // Fingers that overlap make no clicks, so each is followed from when it goes down.
 fn put_down(pointer: PointerEvent, pitch: Pitch) {
   if not pointer.touch { return }
+  @touched_at = pointer.time_stamp
 
   // No other finger is down, so one whose lifting went unheard mustn't hold up the rest.
   if browser.event_of(pointer.handle)?.as<browser.PointerEvent>()?.is_primary == true {
@@ -83,6 +87,8 @@ pub view Piano() {
     on.pointermove={follow(event)}
     on.pointerup={lift(event)}
     on.pointercancel={cancel(event)}
+    // The finger's click would go to whatever the page has moved under it, such as "Delete".
+    on.touchend={if has_moved_since(@touched_at) { event.prevent_default() }}
   >
     <Octave from={lowest_key} to={lowest_key + 11}/>
     <Octave from={lowest_key + 12} to={highest_key}/>

@@ -17,6 +17,8 @@ pub fn watch_page() {
 
 fn note_movement() { @moved_at = window.performance.now() }
 
+pub fn has_moved_since(time: F64) -> Bool { @moved_at is some(moved) and moved >= time }
+
 pub fn stops_the_page(pointer: PointerEvent) -> Bool {
-  pointer.touch and @moved_at is some(time) and pointer.time_stamp - time < settling_ms
+  pointer.touch and has_moved_since(pointer.time_stamp - settling_ms)
 }
