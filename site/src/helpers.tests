@@ -61,6 +61,16 @@ pub fn every_other<T: Copy>(items: [T], count: Size, from: Size = 0) -> List<T> 
 
 pub const jacques_pitches: List<Int> = [65, 67, 69, 65, 65, 67, 69, 65, 69, 70, 72, 69, 70, 72]
 
+// These two are spelled out, since they stand for links that have already been sent.
+//
+// This has the song "Ode to Joy", at tempo 180. Its reveal takes 45 seconds, and moves Tone from
+// 13.5 to 36 seconds and Pitch from 18 to the end. It doesn't use Position.
+pub const joy_code = "AAEAAAEtKGQBHlABFEYAtA9ZWWFxcWFZSTk5SVlaSEtPZGUgdG8gSm95AQ"
+
+// This has a tune named "Slow": C4 E4 G4 C5, each of four beats at tempo 80, so that a sound starts
+// every 1.5 seconds. Nothing in its reveal moves for the first 4.5 seconds.
+pub const slow_code = "AAEAAAEtKGQBFFABCkYBUAQHJz9nU2xvdwE"
+
 pub fn click_all(tab: BrowserTab, controls: [Str]) {
   for control in controls { tab.click(control) }
 }

@@ -1,12 +1,11 @@
 import test_tabs { BrowserTab, open_tab }
-import ./helpers { FakeSpeaker, guess, listen_for, sounds_heard, standing_in, start, stop_after }
+import ./helpers { FakeSpeaker, guess, joy_code, sounds_heard, standing_in, start, stop_after }
 import ./mix { Sound }
 import ./speaker { Speaker }
 
 with test_tabs, Speaker = FakeSpeaker {}
 
-const joy = "AAEAAAEtKGQBHlABFEYAtA9ZWWFxcWFZSTk5SVlaSEtPZGUgdG8gSm95AQ"
-
+// This has "Ode to Joy" and "Happy Birthday", and a score to beat of 1:01.3.
 const two_tunes = "set.NgSSMwB6.613"
   + ".AAEAAAEtKGQBFFABCkYBtA9ZWWFxcWFZSTk5SVlaSEtPZGUgdG8gSm95AQ"
   + ".AAEAAAEtKGQBFFABCkYBjAwQECEROTMQECERSTtIYXBweSBCaXJ0aGRheQE"
@@ -22,9 +21,9 @@ fn first_sounds(tab: BrowserTab) -> List<Sound> {
 }
 
 test "a tune's link at the end of a sentence plays as the plain one does" {
-  tab = open_tab("/#{joy}{each(".", ")", ",", "!).")}")
+  tab = open_tab("/#{joy_code}{each(".", ")", ",", "!).")}")
   expect tab.is_visible(start())
-  expect first_sounds(tab) == first_sounds(open_tab("/#{joy}"))
+  expect first_sounds(tab) == first_sounds(open_tab("/#{joy_code}"))
   guess(tab, "Ode to Joy")
   expect tab.is_visible("Copy my time")
 }
@@ -39,9 +38,9 @@ test "a set's link at the end of a sentence shares the plain one's progress" {
 }
 
 test "a damaged link is refused, whatever it ends in" {
-  cut = joy[..joy.size - 4]
+  cut = joy_code[..joy_code.size - 4]
   expect is_refused(cut) and is_refused("{cut}.") and is_refused(".")
   expect is_refused("{two_tunes[..two_tunes.size - 1]}.")
   expect is_refused("{two_tunes.cut_last('.').0}.")
-  expect is_refused("{joy}.x") and is_refused("{joy}(") and is_refused(".{joy}")
+  expect is_refused("{joy_code}.x") and is_refused("{joy_code}(") and is_refused(".{joy_code}")
 }

@@ -1,6 +1,8 @@
 import random
 import test_tabs { BrowserTab, css, open_tab, role, wait }
-import ./helpers { FakeScroller, FakeSpeaker, catch_up, click_all, listen_for, stop_after }
+import ./helpers {
+  FakeScroller, FakeSpeaker, catch_up, click_all, listen_for, slow_code, stop_after,
+}
 import ./mix { Sound }
 import ./plan { Ramp }
 import ./puzzle { Puzzle }
@@ -140,7 +142,7 @@ fn waits_after(tab: BrowserTab, button: Str, step: Int) -> (Int, Int) {
 }
 
 test "after a pause in a friend's slow note, the next bead waits for its sound" {
-  tab = open_tab("/#AAEAAAEtKGQBFFABCkYBUAQHJz9nU2xvdwE")
+  tab = open_tab("/#{slow_code}")
   stop_after(tab, 300ms)
   (sound, bead) = waits_after(tab, "Keep listening", 1)
   expect sound == 1260 and sound <= bead <= sound + 100
@@ -232,7 +234,7 @@ fn is_lit_in_time(bead: Int, start: Int, seen: [Glimpse]) -> Bool {
 
 test "on a result, a decoy that Alone left out never lights after a switch" {
   (choice, after) = (each("Hidden", "As you stopped it"), each(1400ms, 2s))
-  tab = open_tab("/#AAEAAAEtKGQBFFABCkYBUAQHJz9nU2xvdwE")
+  tab = open_tab("/#{slow_code}")
   click_all(tab, ["Start", "I know it!", "Show me the answer"])
   before = Speaker.play.calls.size
   var seen = List<Glimpse>()

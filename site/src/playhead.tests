@@ -1,16 +1,14 @@
 import test_tabs { BrowserTab, css, open_tab, wait }
 import ./helpers {
   FakeScroller, FakeSpeaker, add_three_songs, catch_up, click_all, clock_in, copied_code,
-  every_other, guess, heard_from_the_top, jacques_pitches, listen_for, set_address, sounds_heard,
-  stop_after,
+  every_other, guess, heard_from_the_top, jacques_pitches, joy_code, listen_for, set_address,
+  sounds_heard, stop_after,
 }
 import ./mix { Sound }
 import ./roll { Scroller }
 import ./speaker { Speaker }
 
 with test_tabs, Speaker = FakeSpeaker {}, Scroller = FakeScroller {}
-
-const joy_link = "/#AAEAAAEtKGQBHlABFEYAtA9ZWWFxcWFZSTk5SVlaSEtPZGUgdG8gSm95AQ"
 
 fn pitches_of(sounds: [Sound]) -> List<Int> { sounds.map(sound => sound.pitch) }
 
@@ -125,7 +123,7 @@ test "the work, the shelf, the set and the links stay as they were, and a previe
 }
 
 test "on a round's result, the way of hearing it stays chosen" {
-  tab = open_tab(joy_link)
+  tab = open_tab("/#{joy_code}")
   click_all(tab, ["Start", "I know it!", "Show me the answer"])
   (choice, stride) = each(("Alone", 1), ("Hidden", 2), ("As you stopped it", 2))
   tab.click(choice)
@@ -152,7 +150,7 @@ test "From the top comes just after the big button, and keeps the focus for anot
 }
 
 test "in a round it's another way to keep listening, with no penalty and no time gained" {
-  tab = open_tab(joy_link)
+  tab = open_tab("/#{joy_code}")
   stop_after(tab, 3s)
   tab.type("Its name", "Ode to")
   expect clock_in(tab) == "0:03.0"
@@ -175,7 +173,7 @@ test "in a round it's another way to keep listening, with no penalty and no time
 
 test "the reveal goes on from where it was, in the sound and the picture" {
   set_time_limit(120s)
-  tab = open_tab(joy_link)
+  tab = open_tab("/#{joy_code}")
   stop_after(tab, 16s)
   picture = tab.attribute(css(".decoys path:first-of-type"), "d")
   before = sounds_heard().size
@@ -191,7 +189,7 @@ test "the reveal goes on from where it was, in the sound and the picture" {
 test "on a phone, a round has it only once it's been started, and the scoreboard never does" {
   set_time_limit(120s)
   is_set = each(false, true)
-  tab = open_tab(if is_set { set_address() } else { joy_link })
+  tab = open_tab(if is_set { set_address() } else { "/#{joy_code}" })
   tab.resize(360, 740)
   ways_on: List<Str> = if is_set { ["Next tune", "Next tune", "See my score"] } else { [""] }
   for way_on in ways_on {

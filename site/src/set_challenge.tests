@@ -1,7 +1,7 @@
 import test_tabs { BrowserTab, css, open_tab }
 import ./helpers {
-  FakeScroller, FakeSpeaker, add_three_songs, click_all, clock_in, copied_code, guess, listen,
-  listen_for, set_address, standing_in, start, stop_after, three_songs,
+  FakeScroller, FakeSpeaker, add_three_songs, click_all, clock_in, copied_code, guess, joy_code,
+  listen, listen_for, set_address, standing_in, start, stop_after, three_songs,
 }
 import ./mix { Sound }
 import ./roll { Scroller }
@@ -149,7 +149,7 @@ test "Start over asks first, and then silences the round and goes back to the fi
 }
 
 test "a single tune's link plays as it did before there were sets" {
-  tab = open_tab("/#AAEAAAEtKGQBHlABFEYAtA9ZWWFxcWFZSTk5SVlaSEtPZGUgdG8gSm95AQ")
+  tab = open_tab("/#{joy_code}")
   stop_after(tab, 2s)
   for words in ["Tune 1 of", "Start over", "Giving up"] { expect not tab.screen().contains(words) }
   guess(tab, "Ode to Joy")
