@@ -1,7 +1,10 @@
 import json
 import random
 import test_tabs { BrowserTab, TabStorageArea, css, open_tab, role }
-import ./helpers { FakeScroller, FakeSpeaker, listen_for, sounds_heard }
+import ./helpers {
+  FakeScroller, FakeSpeaker, click_all, every_other, jacques_pitches, listen_for, sounds_heard,
+  starts_heard,
+}
 import ./plan { Ramp }
 import ./roll { Scroller }
 import ./sheet { Sheet, sheet_of }
@@ -57,6 +60,26 @@ test "a preview follows the plan, and can be rewound" {
 
   tab.click("Rewind")
   expect tab.is_visible("Preview") and tab.is_visible("Play")
+}
+
+test "a preview goes on through a change to the reveal's length, and follows the new one" {
+  tab = open_tab("/")
+  click_all(tab, ["Challenge a friend", "Play"])
+  listen_for(4600ms)
+  tab.type("Length of the reveal", "15")
+  listen_for(2s)
+  expect "0:06.0" <= tab.texts(role(:timer))[0] <= "0:07.0" and Speaker.hush.calls.is_empty()
+
+  (sounds, starts) = (sounds_heard(), starts_heard())
+  beats = [0, 1, 2, 3, 4, 5, 6, 7, 8, 9, 10, 12, 13, 14, 16, 17, 18, 19]
+  expect every_other(sounds, 18).map(note => note.pitch) == jacques_pitches + jacques_pitches[..4]
+  expect every_other(starts, 18) == beats.map(beat => beat * 60_000 / 170)
+
+  // The change came 4.54 seconds into the loop. Position then moves from 3 to 10.5 seconds.
+  for step in 1..sounds.size by 2 {
+    if starts[step] < 4540 { expect sounds[step].pan == 0 }
+    if starts[step] >= 5040 { expect sounds[step].pan == (starts[step] - 3000) / 75 }
+  }
 }
 
 const warning =

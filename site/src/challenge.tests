@@ -1,6 +1,9 @@
 import random
 import test_tabs { BrowserTab, css, open_blank_tab, open_tab }
-import ./helpers { FakeScroller, FakeSpeaker, every_other, listen_for, sounds_heard, starts_heard }
+import ./helpers {
+  FakeScroller, FakeSpeaker, clock_in, every_other, joy_code, listen_for, sounds_heard,
+  starts_heard, stop_after,
+}
 import ./roll { Scroller }
 import ./speaker { Speaker }
 
@@ -186,6 +189,20 @@ test "a friend who knew it by another name can count that as right" {
   tab.click("Show me the answer")
   tab.click("Count it as right")
   expect tab.texts(css(".clock")) == ["0:01.9"]
+}
+
+test "a single tune that's given up has no time, until the last guess is counted as right" {
+  tab = open_tab("/#{joy_code}")
+  stop_after(tab, 2s)
+  expect clock_in(tab) == "0:02.0"
+  guess(tab, "Freude")
+  tab.click("Show me the answer")
+  expect tab.count(css(".clock")) == 0 and not tab.is_visible("Copy my time")
+
+  tab.click("Count it as right")
+  expect clock_in(tab) == "0:02.0" and not tab.screen().contains("wrong guess")
+  tab.click("Copy my time")
+  expect tab.copied() == "I found your hidden tune in 0:02.0."
 }
 
 test "going back in mid-round stops the sound" {

@@ -1,6 +1,6 @@
 import test_tabs { BrowserTab, css, open_tab, wait }
 import ./helpers {
-  FakeScroller, FakeSpeaker, every_other, listen_for, pitches_auditioned, sounds_heard,
+  FakeScroller, FakeSpeaker, click_all, every_other, listen_for, pitches_auditioned, sounds_heard,
   starts_heard,
 }
 import ./roll { Scroller }
@@ -57,6 +57,20 @@ test "the computer's keys write and change notes, but not from a field or anothe
   expect notes_in(tab) == "C4 C♯5"
 }
 
+test "a letter writes once, and not with a modifier, and then the arrows go to its note" {
+  tab = written("")
+  tab.focus("Tempo")
+  for key in ["alt+a", "ctrl+a", "meta+a"] { tab.press(key) }
+  expect notes_in(tab) == "" and tab.is_focused("Tempo")
+
+  tab.key_down("a")
+  for _ in 0..3 { tab.key_repeat("a") }
+  tab.key_up("a")
+  expect notes_in(tab) == "C4"
+  tab.press("up")
+  expect notes_in(tab) == "C♯4" and tab.value("Tempo") == "180"
+}
+
 test "a tune that's too short or too narrow is told so" {
   tab = written("C4 C4 C♯4")
   expect tab.is_visible("Add at least 1 more note.") and tab.is_disabled("Hide it")
@@ -94,6 +108,30 @@ test "no note stays lit once the tune has stopped, whatever stopped it" {
   expect tab.count(css(".sounding")) == 1
   tab.click(each("Stop", "Delete", "Undo", "Start afresh", "Tap the rhythm"))
   expect Speaker.hush.calls.size == 1 and tab.count(css(".sounding")) == 0
+}
+
+test "each note is lit until the next one is, and after Stop the tune starts from its first" {
+  tab = written("")
+  tab.type("Tempo", "80")
+  click_all(tab, ["C4", "E4", "G4", "C5", "Hear it"])
+
+  // The second lap's G4 starts at 4.5 seconds. A gap would be listed as "".
+  var lit: List<Text> = [""]
+  for _ in 0..4800 / 20 {
+    wait(20ms)
+    now = tab.texts(css(".sounding")).join(" ")
+    if lit.last() != now { lit.push(now) }
+  }
+
+  expect lit == ["", "C4", "E4", "G4", "C5", "C4", "E4", "G4"]
+
+  tab.click("Stop")
+  before = sounds_heard().size
+  tab.click("Hear it")
+  listen_for(1s)
+  calls = Speaker.play.calls[before..]
+  expect calls.map(call => (call.args.sound.pitch, call.args.at - calls[0].args.at))
+    == [(60, 0), (64, 750)]
 }
 
 test "deleting all of a borrowed song drops its name" {

@@ -1,4 +1,4 @@
-import test_tabs { css, open_tab, wait }
+import test_tabs { BrowserTab, css, open_tab, wait }
 import ./helpers {
   FakeScroller, FakeSpeaker, every_other, jacques_pitches, listen_for, sounds_heard, starts_heard,
 }
@@ -90,6 +90,26 @@ test "the tune alone keeps its timing, and has no decoys" {
   expect starts_heard()[..3] == [0, 352, 705]
   tab.click("Hide it again")
   expect not tab.is_checked("Tune alone")
+}
+
+// Where each of the fourteen notes of a first visit's tune is drawn.
+fn tune_beads_in(tab: BrowserTab) -> List<Text?> {
+  List.filled_by(14, at => tab.attribute(css(".tune g:nth-of-type({at + 1})"), "transform"))
+}
+
+test "the tune alone is drawn as it is with Tone at 100, and the sliders come back afterward" {
+  tab = open_tab("/")
+  tab.type("Tone", "100")
+  by_tone = tune_beads_in(tab)
+  tab.click("Hide it again")
+  tab.type("Pitch", "50")
+  tab.click("lower")
+  by_pitch = tune_beads_in(tab)
+
+  tab.click("Tune alone")
+  expect tune_beads_in(tab) == by_tone and by_tone != by_pitch
+  tab.click("Tune alone")
+  expect tune_beads_in(tab) == by_pitch and tab.is_visible("12 semitones lower")
 }
 
 test "a browser with no sound says so" {

@@ -284,6 +284,25 @@ test "a finger that stops the page on a written note or the tempo changes nothin
   expect is_unchanged == is_moving
 }
 
+fn tap_slowest_tempo(tab: BrowserTab) {
+  tab.finger_down("Tempo", 2, 12)
+  tab.finger_up()
+}
+
+test "after a tap on the tempo has stopped the page, an arrow key or a later tap still sets it" {
+  set_time_limit(120s)
+  tab = blank_on_a_touch_screen(390, 844)
+  tab.scroll_by(css(".piano"), 0, 200)
+  wait(50ms)
+  tap_slowest_tempo(tab)
+  expect tab.value("Tempo") == "180" and tab.is_visible("Tempo: 180 beats a minute")
+  tab.press_in("Tempo", "right")
+  expect tab.value("Tempo") == "185" and tab.is_visible("Tempo: 185 beats a minute")
+  wait(500ms)
+  tap_slowest_tempo(tab)
+  expect tab.value("Tempo") == "80" and tab.is_visible("Tempo: 80 beats a minute")
+}
+
 test "a finger on a key presses nothing else, though the page moves a button under it" {
   set_time_limit(120s)
   tab = blank_on_a_touch_screen(390, 844)
