@@ -1,7 +1,6 @@
 // The screen where the player arranges a reveal, previews it and sends it.
 import ./controls { PlayButton }
 import ./mix { lap_time }
-import ./picture { picture_of }
 import ./plan { Plan, clock_text, fewest_seconds, most_seconds, seconds_text }
 import ./player { player }
 import ./puzzle { Puzzle, answer_of }
@@ -26,7 +25,7 @@ pub view Arrange(weave: Weave, on.name) {
   live preview = player(weave, studio.destination, :revealing(studio.plan))
 
   <div class="stage">
-    <Ring picture={picture_of(weave, @preview.apart, studio.destination)} lit={@preview.lit}>
+    <Ring picture={@preview.picture} lit={@preview.lit}>
       <PlayButton is_playing={@preview.is_playing} on.click={@preview.toggle()}/>
       <p class="caption">
         if @preview.elapsed == 0 {

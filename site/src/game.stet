@@ -1,5 +1,4 @@
 // A round that hasn't ended, where the reveal plays against the clock.
-import ./picture { picture_of }
 import ./plan { clock_text }
 import ./player { player }
 import ./playhead { Playhead }
@@ -51,7 +50,7 @@ pub view Game(
   }
 
   <div class="stage">
-    <Ring picture={picture_of(@weave, @clock.apart, puzzle.destination)} lit={@clock.lit}>
+    <Ring picture={@clock.picture} lit={@clock.lit}>
       <button class="round buzzer" class.primary={@phase != :naming} on.click={start_or_stop()}>
         {@phase.button}
       </button>

@@ -1,6 +1,5 @@
 // The screen where the mixture loops, and sliders pull it apart.
 import ./controls { PlayButton }
-import ./picture { picture_of }
 import ./player { player }
 import ./ring { FromTheTop, Ring }
 import ./separation { Destination, concealed }
@@ -18,7 +17,7 @@ pub view Listen(weave: Weave, destination: Destination, on.choose: Destination, 
   }
 
   <div class="stage" class.without-decoys={@is_alone}>
-    <Ring picture={picture_of(weave, @looper.apart, destination)} lit={@looper.lit}>
+    <Ring picture={@looper.picture} lit={@looper.lit}>
       <PlayButton is_playing={@looper.is_playing} on.click={@looper.toggle()}/>
       view below() { <FromTheTop on.click={@looper.play_from_the_top()}/> }
     </Ring>
@@ -36,7 +35,7 @@ pub view Listen(weave: Weave, destination: Destination, on.choose: Destination, 
         <label><input type="checkbox" role="switch" checked={edit @is_alone}/>"Tune alone"</label>
         <div class="row">
           <button class="small" on.click={on.reweave()}>"New decoys"</button>
-          <button class="small" disabled={@looper.apart == concealed} on.click={conceal()}>
+          <button class="small" disabled={@looper.is_concealed} on.click={conceal()}>
             "Hide it again"
           </button>
         </div>

@@ -54,6 +54,18 @@ pub fn picture_of(weave: Weave, apart: Separation, destination: Destination) -> 
   }
 }
 
+// Both strands are wide open, and neither is moved aside. The page's styles fade the decoys out.
+pub fn picture_of_tune_alone(weave: Weave) -> Picture {
+  Picture {
+    openness: 100,
+    tune: Strand { lifts: weave.tune.notes.map(note => lift_of(note.pitch, weave.tune, 100)) },
+    decoys: Strand {
+      lifts: weave.decoys.map(decoy => lift_of(decoy, weave.tune, 100)),
+      pointedness: 100,
+    },
+  }
+}
+
 // Each cue opens its share of what the others have left closed.
 fn openness_of(apart: Separation) -> Percent {
   100 - (100 - apart.pitch) * (100 - apart.tone) * (100 - apart.position) / 10_000

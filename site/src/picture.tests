@@ -27,3 +27,12 @@ test "the decoys are drawn toward their destination" {
   expect opposite.decoys == Strand { lifts: [0, 0, 0, 0], shift: -12, pointedness: 10 }
   expect opposite.tune == Strand { lifts: [38, 38, 38, 38] }
 }
+
+test "the tune alone has the shape that Tone gives at 100" (
+  tune: Tune,
+  seed: u16,
+  to: Destination,
+) {
+  weave = Weave(tune, seed)
+  expect picture_of_tune_alone(weave) == picture_of(weave, Separation { tone: 100 }, to)
+}

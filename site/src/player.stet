@@ -1,15 +1,25 @@
 // Plays a weave in a loop, by handing each sound to the speaker a little before it's due.
 import widgets/toasts
 import ./mix { lap_time, sound_at, start_of }
+import ./picture { picture_of, picture_of_tune_alone }
 import ./plan { Plan }
 import ./playhead { Playhead }
-import ./separation { Destination, Separation }
+import ./separation { Destination, Separation, concealed }
 import ./speaker { Speaker }
 import ./tune { Tune }
 import ./weave { Weave }
 
 // What to do with the decoys. At `tune_alone` they're left out.
 pub type Course = held(Separation) | revealing(Plan) | tune_alone
+
+// How far the decoys have moved when the clock reads `time`, or none if they're left out.
+fn Course.decoys_at(self, time: Int) -> Separation? {
+  match self {
+    :held(separation) => separation
+    :revealing(plan) => plan.separation_at(time)
+    :tune_alone => none
+  }
+}
 
 // The first sound needs a moment to be made.
 const lead_in_ms = 60
@@ -71,7 +81,13 @@ pub helper player(
   // The step of the loop that was the last to sound.
   pub live lit: Int? = @step.map(reached => reached % (2 * weave.tune.notes.size))
 
-  pub live apart = separation_at(@elapsed)
+  live decoys = course.decoys_at(@elapsed)
+  pub live is_concealed = @decoys == concealed
+
+  pub live picture = match @decoys {
+    some(apart) => picture_of(weave, apart, destination)
+    none => picture_of_tune_alone(weave)
+  }
 
   pub fn play() {
     @played = @playhead
@@ -99,15 +115,6 @@ pub helper player(
     @played = Playhead {}
   }
 
-  fn separation_at(time: Int) -> Separation {
-    match course {
-      :held(separation) => separation
-      :revealing(plan) => plan.separation_at(time)
-      // No decoy is heard, so this only opens the picture.
-      :tune_alone => Separation { tone: 100 }
-    }
-  }
-
   task perform {
     run while @is_playing
     restart on weave.tune, @is_left_behind, @restarts
@@ -133,11 +140,7 @@ pub helper player(
       // If the page was too busy to keep up, the loop goes on late, and loses no note.
       origin = max(origin, now - start_of(weave.tune, next))
       while origin + start_of(weave.tune, next) < now + reach_ms() {
-        if course is not :tune_alone or next % 2 == 0 {
-          hand_over(next, origin)
-          to_light.push_back(next)
-        }
-
+        if hand_over(next, origin) { to_light.push_back(next) }
         next += 1
       }
 
@@ -150,9 +153,13 @@ pub helper player(
     }
   }
 
-  fn hand_over(due: Size, origin: Int) {
-    // A reveal goes by the clock, wherever the loop is.
+  // Returns false if the step is a decoy that's left out.
+  fn hand_over(due: Size, origin: Int) -> Bool {
+    // A reveal goes by the clock, wherever the loop is. It never moves a note.
     time = @played.top + start_of(weave.tune, due)
-    play_step(weave, due, separation_at(time), destination, origin)
+    is_note = due % 2 == 0
+    apart = if is_note { concealed } else { course.decoys_at(time) else return false }
+    play_step(weave, due, apart, destination, origin)
+    true
   }
 }

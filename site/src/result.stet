@@ -1,6 +1,5 @@
 // The end of a round: the answer, the friend's time, and a chance to hear it all again.
 import ./controls { Choice, PlayButton }
-import ./picture { picture_of }
 import ./plan { clock_text }
 import ./player { Course, player }
 import ./puzzle { Puzzle }
@@ -33,7 +32,7 @@ pub view Result(puzzle: Puzzle, round: Round, outcome: Outcome, children: view()
   live looper = player(@weave, puzzle.destination, @course)
 
   <div class="stage" class.without-decoys={@replay == :alone}>
-    <Ring picture={picture_of(@weave, @looper.apart, puzzle.destination)} lit={@looper.lit}>
+    <Ring picture={@looper.picture} lit={@looper.lit}>
       <PlayButton is_playing={@looper.is_playing} on.click={@looper.toggle()}/>
       view below() { <FromTheTop on.click={@looper.play_from_the_top()}/> }
     </Ring>
