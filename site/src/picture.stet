@@ -54,7 +54,7 @@ pub fn picture_of(weave: Weave, apart: Separation, destination: Destination) -> 
   }
 }
 
-// Both strands are wide open, and neither is moved aside. The page's styles fade the decoys out.
+// Both strands are wide open, and neither is moved aside. The page's styles hide the decoys.
 pub fn picture_of_tune_alone(weave: Weave) -> Picture {
   Picture {
     openness: 100,

@@ -1,6 +1,7 @@
 // Plays a weave in a loop, by handing each sound to the speaker a little before it's due.
 import widgets/toasts
-import ./mix { lap_time, sound_at, start_of }
+import ./bookmark { bookmark }
+import ./mix { sound_at, start_of }
 import ./picture { picture_of, picture_of_tune_alone }
 import ./plan { Plan }
 import ./playhead { Playhead }
@@ -59,21 +60,11 @@ pub helper player(
 ) {
   pub var is_playing = false
 
-  pub live playhead = max(@played, heard)
+  live place = bookmark(weave.tune, heard)
+  pub live playhead = @place.playhead
 
   // How long it has played, in milliseconds, leaving out any pauses.
   pub live elapsed = @playhead.time
-
-  var played = Playhead {}
-
-  // The tune whose laps `played` counts.
-  var looped: Tune = weave.tune
-
-  // How often "From the top" has been pressed since the last pause.
-  var restarts = 0
-
-  // A tab whose sound was suspended skips ahead, or it would play with its clock standing still.
-  live is_left_behind = heard.time - @played.time > 1000
 
   // This is none until the speaker reaches the first sound, which may be most of a long note away.
   var step: Size? = none
@@ -90,20 +81,20 @@ pub helper player(
   }
 
   pub fn play() {
-    @played = @playhead
+    @place.catch_up()
     @is_playing = wake_speaker()
   }
 
   pub fn play_from_the_top() {
     play()
-    @played = @played.from_the_top()
-    @restarts += 1
+    @place.hold_from_the_top()
+    perform.restart()
   }
 
   pub fn pause() {
     @is_playing = false
     @step = none
-    @restarts = 0
+    @place.release()
   }
 
   pub fn toggle() {
@@ -112,28 +103,22 @@ pub helper player(
 
   pub fn stop() {
     pause()
-    @played = Playhead {}
+    @place.reset()
   }
 
   task perform {
     run while @is_playing
-    restart on weave.tune, @is_left_behind, @restarts
+    restart on weave.tune, @place.is_left_behind
 
     _performance = Performance {}
-
-    // A loop that was asked for from the top loses no note, even if another tab moves the clock on.
-    @played = if @restarts > 0 { @played.with_time(@elapsed) } else { @playhead }
-
-    // If the laps gone by were counted again with other notes, the loop would jump.
-    if weave.tune.notes != @looped.notes { @played = @played.without_laps(lap_time(@looped)) }
-    @looped = weave.tune
+    position = @place.resume()
     var next: Size = 0
-    while start_of(weave.tune, next) < @played.position() { next += 1 }
+    while start_of(weave.tune, next) < position { next += 1 }
 
     // The course may change before a step is due, so the beads go by what was handed over.
     var to_light = Deque<Size>()
     @step = none
-    var origin = Speaker.now() + lead_in_ms - @played.position()
+    var origin = Speaker.now() + lead_in_ms - position
     loop {
       now = Speaker.now()
 
@@ -144,7 +129,7 @@ pub helper player(
         next += 1
       }
 
-      @played.time = max(@played.time, @played.top + now - origin)
+      @place.advance_to(now - origin)
       while to_light.first() is some(due) and origin + start_of(weave.tune, due) <= now {
         @step = to_light.pop_front()
       }
@@ -156,7 +141,7 @@ pub helper player(
   // Returns false if the step is a decoy that's left out.
   fn hand_over(due: Size, origin: Int) -> Bool {
     // A reveal goes by the clock, wherever the loop is. It never moves a note.
-    time = @played.top + start_of(weave.tune, due)
+    time = @place.time_at(start_of(weave.tune, due))
     is_note = due % 2 == 0
     apart = if is_note { concealed } else { course.decoys_at(time) else return false }
     play_step(weave, due, apart, destination, origin)
