@@ -5,6 +5,7 @@ import ./mix { sound_at, start_of }
 import ./picture { picture_of, picture_of_tune_alone }
 import ./plan { Plan }
 import ./playhead { Playhead }
+import ./schedule { Schedule }
 import ./separation { Destination, Separation, concealed }
 import ./speaker { Speaker }
 import ./tune { Tune }
@@ -66,11 +67,8 @@ pub helper player(
   // How long it has played, in milliseconds, leaving out any pauses.
   pub live elapsed = @playhead.time
 
-  // This is none until the speaker reaches the first sound, which may be most of a long note away.
-  var step: Size? = none
-
-  // The step of the loop that was the last to sound.
-  pub live lit: Int? = @step.map(reached => reached % (2 * weave.tune.notes.size))
+  live lights = bead_lights(weave.tune)
+  pub live lit = @lights.lit
 
   live decoys = course.decoys_at(@elapsed)
   pub live is_concealed = @decoys == concealed
@@ -93,7 +91,7 @@ pub helper player(
 
   pub fn pause() {
     @is_playing = false
-    @step = none
+    @lights.put_out()
     @place.release()
   }
 
@@ -111,40 +109,54 @@ pub helper player(
     restart on weave.tune, @place.is_left_behind
 
     _performance = Performance {}
-    position = @place.resume()
-    var next: Size = 0
-    while start_of(weave.tune, next) < position { next += 1 }
-
-    // The course may change before a step is due, so the beads go by what was handed over.
-    var to_light = Deque<Size>()
-    @step = none
-    var origin = Speaker.now() + lead_in_ms - position
+    @lights.put_out()
+    var schedule = Schedule(weave.tune, @place.resume(), Speaker.now() + lead_in_ms)
     loop {
       now = Speaker.now()
-
-      // If the page was too busy to keep up, the loop goes on late, and loses no note.
-      origin = max(origin, now - start_of(weave.tune, next))
-      while origin + start_of(weave.tune, next) < now + reach_ms() {
-        if hand_over(next, origin) { to_light.push_back(next) }
-        next += 1
+      schedule.allow_for_stall(now)
+      while schedule.take_step_before(now + reach_ms()) is some(step) {
+        hand_over(step, schedule.origin)
       }
 
-      @place.advance_to(now - origin)
-      while to_light.first() is some(due) and origin + start_of(weave.tune, due) <= now {
-        @step = to_light.pop_front()
-      }
-
+      position = schedule.position_at(now)
+      @place.advance_to(position)
+      @lights.advance_to(position)
       await sleep(20ms)
     }
   }
 
-  // Returns false if the step is a decoy that's left out.
-  fn hand_over(due: Size, origin: Int) -> Bool {
-    // A reveal goes by the clock, wherever the loop is. It never moves a note.
-    time = @place.time_at(start_of(weave.tune, due))
-    is_note = due % 2 == 0
-    apart = if is_note { concealed } else { course.decoys_at(time) else return false }
-    play_step(weave, due, apart, destination, origin)
-    true
+  fn hand_over(step: Size, origin: Int) {
+    // A reveal goes by the clock, wherever the loop is.
+    time = @place.time_at(start_of(weave.tune, step))
+
+    // No course moves a note, or leaves one out.
+    is_note = step % 2 == 0
+    apart = if is_note { concealed } else { course.decoys_at(time) else return }
+    play_step(weave, step, apart, destination, origin)
+    @lights.light_when_due(step)
+  }
+}
+
+// The course may change before a step is due, so the beads go by what was handed to the speaker.
+helper bead_lights(tune: Tune) {
+  var to_light = Deque<Size>()
+
+  // This is none until the speaker reaches the first sound, which may be most of a long note away.
+  var last_sounded: Size? = none
+
+  // Which step of the lap was the last to sound.
+  pub live lit: Int? = @last_sounded.map(step => step % (2 * tune.notes.size))
+
+  pub fn light_when_due(step: Size) { @to_light.push_back(step) }
+
+  pub fn advance_to(position: Int) {
+    while @to_light.first() is some(step) and start_of(tune, step) <= position {
+      @last_sounded = @to_light.pop_front()
+    }
+  }
+
+  pub fn put_out() {
+    @to_light.clear()
+    @last_sounded = none
   }
 }

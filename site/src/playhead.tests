@@ -139,6 +139,8 @@ test "a browser with no sound says so, and stays paused" {
   Speaker.wake.answer_next(false)
   tab.click("From the top")
   expect tab.is_visible("This browser can’t make sound.") and tab.is_visible("Play")
+  listen_for(500ms)
+  expect sounds_heard().is_empty()
 }
 
 test "From the top comes just after the big button, and keeps the focus for another press" {
