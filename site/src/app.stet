@@ -7,13 +7,14 @@ import ./editor
 import ./link { code_in }
 import ./player
 import ./roll { MeasuredScroller, Scroller }
+import ./scrolling { PageWatcher, ScrollEvents }
 import ./speaker { Speaker, WebAudio }
 import ./studio
 import ./workshop { Workshop }
 import ./your_set
 import ./your_tunes
 
-with Speaker = WebAudio {}, Scroller = MeasuredScroller {}
+with Speaker = WebAudio {}, Scroller = MeasuredScroller {}, PageWatcher = ScrollEvents {}
 
 // A loop hushes the speaker whenever it stops or changes, so only its own steps are played where a
 // hush can reach them.

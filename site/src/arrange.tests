@@ -1,18 +1,16 @@
 import json
 import random
 import test_tabs { BrowserTab, TabStorageArea, css, open_tab, role }
-import ./helpers {
-  FakeScroller, FakeSpeaker, click_all, every_other, jacques_pitches, listen_for, sounds_heard,
-  starts_heard,
-}
+import ./helpers { FakeScroller, FakeSpeaker, StillPage, click_all, every_other, jacques_pitches, listen_for, sounds_heard, starts_heard }
 import ./plan { Ramp }
 import ./roll { Scroller }
+import ./scrolling { PageWatcher }
 import ./sheet { Sheet, sheet_of }
 import ./songbook { Song }
 import ./speaker { Speaker }
 import ./tune { Note }
 
-with test_tabs, Speaker = FakeSpeaker {}, Scroller = FakeScroller {}
+with test_tabs, Speaker = FakeSpeaker {}, Scroller = FakeScroller {}, PageWatcher = StillPage {}
 
 test "the lanes show what was arranged, even after a reload" {
   tab = open_tab("/")

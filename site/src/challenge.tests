@@ -1,13 +1,11 @@
 import random
 import test_tabs { BrowserTab, css, open_blank_tab, open_tab }
-import ./helpers {
-  FakeScroller, FakeSpeaker, clock_in, every_other, joy_code, listen_for, sounds_heard,
-  starts_heard, stop_after,
-}
+import ./helpers { FakeScroller, FakeSpeaker, StillPage, clock_in, every_other, joy_code, listen_for, sounds_heard, starts_heard, stop_after }
 import ./roll { Scroller }
+import ./scrolling { PageWatcher }
 import ./speaker { Speaker }
 
-with test_tabs, Speaker = FakeSpeaker {}, Scroller = FakeScroller {}
+with test_tabs, Speaker = FakeSpeaker {}, Scroller = FakeScroller {}, PageWatcher = StillPage {}
 
 fn arranged() -> BrowserTab {
   tab = open_tab("/")

@@ -1,13 +1,11 @@
 import test_tabs { BrowserTab, css, open_tab, wait }
-import ./helpers {
-  FakeScroller, FakeSpeaker, click_all, every_other, listen_for, pitches_auditioned, sounds_heard,
-  starts_heard,
-}
+import ./helpers { FakeScroller, FakeSpeaker, StillPage, click_all, every_other, listen_for, pitches_auditioned, sounds_heard, starts_heard }
 import ./roll { Scroller }
+import ./scrolling { PageWatcher }
 import ./speaker { Speaker }
 import ./tune { pitch_name }
 
-with test_tabs, Speaker = FakeSpeaker {}, Scroller = FakeScroller {}
+with test_tabs, Speaker = FakeSpeaker {}, Scroller = FakeScroller {}, PageWatcher = StillPage {}
 
 fn written(keys: Str) -> BrowserTab {
   tab = open_tab("/")

@@ -3,6 +3,7 @@ import ./mix { Sound }
 import ./plan { Plan, first_plan }
 import ./puzzle { Puzzle, answer_of }
 import ./roll { Scroller }
+import ./scrolling { PageWatcher }
 import ./separation { Destination, Instrument }
 import ./set_link { SetLink }
 import ./songbook { Song }
@@ -19,12 +20,17 @@ pub FakeSpeaker is Speaker {
   fn play_aside(self, _sound: Sound, _at: Int) {}
 }
 
-// Measures nothing, so that a test of "Write a tune" can stay in the simulated browser.
+// These two do nothing, so that a test of "Write a tune" can stay in the simulated browser.
 pub data FakeScroller {}
 
 pub FakeScroller is Scroller {
   fn show_cursor(self) {}
-  fn watch_page(self) {}
+}
+
+pub data StillPage {}
+
+pub StillPage is PageWatcher {
+  fn watch(self) {}
 }
 
 // The fake's clock catches up only when a wait ends, so to the page, one long wait is a stall.

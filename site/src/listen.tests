@@ -1,11 +1,10 @@
 import test_tabs { BrowserTab, css, open_tab, wait }
-import ./helpers {
-  FakeScroller, FakeSpeaker, every_other, jacques_pitches, listen_for, sounds_heard, starts_heard,
-}
+import ./helpers { FakeScroller, FakeSpeaker, StillPage, every_other, jacques_pitches, listen_for, sounds_heard, starts_heard }
 import ./roll { Scroller }
+import ./scrolling { PageWatcher }
 import ./speaker { Speaker }
 
-with test_tabs, Speaker = FakeSpeaker {}, Scroller = FakeScroller {}
+with test_tabs, Speaker = FakeSpeaker {}, Scroller = FakeScroller {}, PageWatcher = StillPage {}
 
 test "the sliders say where they've put the decoys" {
   tab = open_tab("/")

@@ -1,18 +1,17 @@
 import random
 import test_tabs { BrowserTab, css, open_tab, role, wait }
-import ./helpers {
-  FakeScroller, FakeSpeaker, catch_up, click_all, listen_for, slow_code, stop_after,
-}
+import ./helpers { FakeScroller, FakeSpeaker, StillPage, catch_up, click_all, listen_for, slow_code, stop_after }
 import ./mix { Sound }
 import ./plan { Ramp }
 import ./puzzle { Puzzle }
 import ./roll { Scroller }
+import ./scrolling { PageWatcher }
 import ./separation { Cue, Direction, Instrument, Side }
 import ./set_link { SetLink }
 import ./songbook { Song }
 import ./tune { Note, Tune }
 
-with test_tabs, Speaker = FakeSpeaker {}, Scroller = FakeScroller {}
+with test_tabs, Speaker = FakeSpeaker {}, Scroller = FakeScroller {}, PageWatcher = StillPage {}
 
 // The tune and its reveal are short, so that a few seconds reach another lap and move the decoys.
 fn random_puzzle(edit rng: random.Rng) -> Puzzle {

@@ -1,14 +1,11 @@
 import test_tabs { BrowserTab, css, open_tab, wait }
-import ./helpers {
-  FakeScroller, FakeSpeaker, add_three_songs, catch_up, click_all, clock_in, copied_code,
-  every_other, guess, heard_from_the_top, jacques_pitches, joy_code, listen_for, set_address,
-  sounds_heard, stop_after,
-}
+import ./helpers { FakeScroller, FakeSpeaker, StillPage, add_three_songs, catch_up, click_all, clock_in, copied_code, every_other, guess, heard_from_the_top, jacques_pitches, joy_code, listen_for, set_address, sounds_heard, stop_after }
 import ./mix { Sound }
 import ./roll { Scroller }
+import ./scrolling { PageWatcher }
 import ./speaker { Speaker }
 
-with test_tabs, Speaker = FakeSpeaker {}, Scroller = FakeScroller {}
+with test_tabs, Speaker = FakeSpeaker {}, Scroller = FakeScroller {}, PageWatcher = StillPage {}
 
 fn pitches_of(sounds: [Sound]) -> List<Int> { sounds.map(sound => sound.pitch) }
 

@@ -1,9 +1,10 @@
 import test_tabs { BrowserTab, css, open_tab }
-import ./helpers { FakeScroller, FakeSpeaker }
+import ./helpers { FakeScroller, FakeSpeaker, StillPage }
 import ./roll { Scroller }
+import ./scrolling { PageWatcher }
 import ./speaker { Speaker }
 
-with test_tabs, Speaker = FakeSpeaker {}, Scroller = FakeScroller {}
+with test_tabs, Speaker = FakeSpeaker {}, Scroller = FakeScroller {}, PageWatcher = StillPage {}
 
 // Reads the points of a path such as "M 0 1 2 3 Z", or of "translate(0 1) rotate(45)".
 fn points_in(tab: BrowserTab, selector: Str, attribute: Str) -> List<(F64, F64)> {

@@ -11,7 +11,6 @@ const pixels_beside_cursor = 80
 // This is a port so that a test can do without it, since measuring needs a real browser.
 pub port Scroller {
   show_cursor()
-  watch_page()
 }
 
 pub data MeasuredScroller {}
@@ -25,8 +24,6 @@ pub MeasuredScroller is Scroller {
     most = F64(cursor - pixels_beside_cursor)
     roll.scroll_left = min(max(roll.scroll_left, least), most)
   }
-
-  fn watch_page(self) { scrolling.watch_page() }
 }
 
 // A drag changes the tune only when it's let go.

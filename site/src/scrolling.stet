@@ -8,11 +8,20 @@ const settling_ms = 200.0
 // When the page last moved, on the clock of an event's `time_stamp`.
 var moved_at: F64? = none
 
-// This listens for as long as the task that calls it.
-pub fn watch_page() {
-  // The window doesn't hear a box inside the page scroll, or the view move while it's zoomed in.
-  window.on_scroll(_ => note_movement())
-  if window.visual_viewport is some(zoomed) { zoomed.on_scroll(_ => note_movement()) }
+// This is a port so that a test can do without it, since watching needs a real browser.
+pub port PageWatcher {
+  // Keeps `moved_at` up to date, for as long as the task that calls it runs.
+  watch()
+}
+
+pub data ScrollEvents {}
+
+pub ScrollEvents is PageWatcher {
+  fn watch(self) {
+    // The window doesn't hear a box inside the page scroll, or the view move while it's zoomed in.
+    window.on_scroll(_ => note_movement())
+    if window.visual_viewport is some(zoomed) { zoomed.on_scroll(_ => note_movement()) }
+  }
 }
 
 fn note_movement() { @moved_at = window.performance.now() }

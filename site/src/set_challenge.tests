@@ -1,13 +1,11 @@
 import test_tabs { BrowserTab, css, open_tab }
-import ./helpers {
-  FakeScroller, FakeSpeaker, add_three_songs, click_all, clock_in, copied_code, guess, joy_code,
-  listen, listen_for, set_address, standing_in, start, stop_after, three_songs,
-}
+import ./helpers { FakeScroller, FakeSpeaker, StillPage, add_three_songs, click_all, clock_in, copied_code, guess, joy_code, listen, listen_for, set_address, standing_in, start, stop_after, three_songs }
 import ./mix { Sound }
 import ./roll { Scroller }
+import ./scrolling { PageWatcher }
 import ./speaker { Speaker }
 
-with test_tabs, Speaker = FakeSpeaker {}, Scroller = FakeScroller {}
+with test_tabs, Speaker = FakeSpeaker {}, Scroller = FakeScroller {}, PageWatcher = StillPage {}
 
 fn board_in(tab: BrowserTab) -> List<Text> {
   tab.texts(css("tbody td")).chunks(4).map(cells => cells.join(" | "))

@@ -1,11 +1,12 @@
 import random
 import test_tabs { BrowserTab, becomes_true, css, open_tab }
-import ./helpers { FakeScroller, FakeSpeaker }
+import ./helpers { FakeScroller, FakeSpeaker, StillPage }
 import ./roll { Scroller }
+import ./scrolling { PageWatcher }
 import ./speaker { Speaker }
 import ./tune { length_name, pitch_name }
 
-with test_tabs, Speaker = FakeSpeaker {}, Scroller = FakeScroller {}
+with test_tabs, Speaker = FakeSpeaker {}, Scroller = FakeScroller {}, PageWatcher = StillPage {}
 
 const name_field = "Its name, for your friend to guess"
 

@@ -1,10 +1,11 @@
 import random
 import test_tabs { BrowserTab, css, open_tab, wait }
-import ./helpers { FakeScroller, FakeSpeaker }
+import ./helpers { FakeScroller, FakeSpeaker, StillPage }
 import ./roll { Scroller }
+import ./scrolling { PageWatcher }
 import ./speaker { Speaker }
 
-with test_tabs, Speaker = FakeSpeaker {}, Scroller = FakeScroller {}
+with test_tabs, Speaker = FakeSpeaker {}, Scroller = FakeScroller {}, PageWatcher = StillPage {}
 
 fn ready_to_tap() -> BrowserTab {
   tab = open_tab("/")

@@ -2,8 +2,7 @@
 import icons { Icon }
 import ./composer { Composer }
 import ./editor
-import ./roll { Scroller }
-import ./scrolling { stops_the_page }
+import ./scrolling { PageWatcher, stops_the_page }
 import ./sheet { Sheet, Title, most_title_characters, sheet_of }
 import ./songbook { Song }
 import ./studio
@@ -11,7 +10,7 @@ import ./tune { Tempo, fastest_tempo, slowest_tempo }
 import ./your_tunes { YourTunes }
 
 pub view Write(on.done) {
-  task watch_page { Scroller.watch_page() }
+  task watch_page { PageWatcher.watch() }
 
   <div class="write">
     <hgroup>

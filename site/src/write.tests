@@ -1,9 +1,12 @@
 import test_tabs { css, open_blank_tab, open_tab }
-import ./helpers { FakeScroller, FakeSpeaker, every_other, listen_for, sounds_heard, starts_heard }
+import ./helpers {
+  FakeScroller, FakeSpeaker, StillPage, every_other, listen_for, sounds_heard, starts_heard,
+}
 import ./roll { Scroller }
+import ./scrolling { PageWatcher }
 import ./speaker { Speaker }
 
-with test_tabs, Speaker = FakeSpeaker {}, Scroller = FakeScroller {}
+with test_tabs, Speaker = FakeSpeaker {}, Scroller = FakeScroller {}, PageWatcher = StillPage {}
 
 const name_field = "Its name, for your friend to guess"
 

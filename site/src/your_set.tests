@@ -1,14 +1,13 @@
 import json
 import test_tabs { BrowserTab, css, open_tab, wait }
-import ./helpers {
-  FakeScroller, FakeSpeaker, add_three_songs, click_all, copied_code, guess, three_songs,
-}
+import ./helpers { FakeScroller, FakeSpeaker, StillPage, add_three_songs, click_all, copied_code, guess, three_songs }
 import ./roll { Scroller }
+import ./scrolling { PageWatcher }
 import ./sheet { Sheet }
 import ./speaker { Speaker }
 import ./tune { Note }
 
-with test_tabs, Speaker = FakeSpeaker {}, Scroller = FakeScroller {}
+with test_tabs, Speaker = FakeSpeaker {}, Scroller = FakeScroller {}, PageWatcher = StillPage {}
 
 const name_field = "Its name, for your friend to guess"
 
