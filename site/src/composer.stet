@@ -2,14 +2,22 @@
 import icons { Icon }
 import widgets/shortcuts
 import ./editor { Command }
+import ./keyboard
 import ./piano { Piano }
 import ./player { player, wake_speaker }
-import ./roll { Roll }
+import ./roll { Roll, focus_roll }
 import ./sheet { Nudge }
 import ./studio
 import ./tapper { Tapper }
 import ./tune { fewest_notes, length_name, most_notes, pitch_name }
 import ./weave { Weave }
+
+// The page's outermost element has to call this while the composer shows, since only that hears a
+// key wherever the focus is.
+pub fn play_letter(key: KeyEvent) {
+  // The arrow keys then go to the new note, and not to the tabs or the tempo.
+  if keyboard.press_letter(key) { focus_roll() }
+}
 
 pub view Composer() {
   var listener = shortcuts.Listener()

@@ -1,5 +1,8 @@
 import test_tabs { BrowserTab, css, open_tab, wait }
-import ./helpers { FakeScroller, FakeSpeaker, StillPage, click_all, every_other, listen_for, pitches_auditioned, sounds_heard, starts_heard }
+import ./helpers {
+  FakeScroller, FakeSpeaker, StillPage, click_all, every_other, listen_for, pitches_auditioned,
+  sounds_heard, starts_heard,
+}
 import ./roll { Scroller }
 import ./scrolling { PageWatcher }
 import ./speaker { Speaker }

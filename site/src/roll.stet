@@ -2,7 +2,7 @@
 // another pitch.
 import browser
 import ./editor
-import ./scrolling { stops_the_page }
+import ./scrolling
 import ./tune { Note, Pitch, highest_key, length_name, lowest_key, pitch_name }
 
 const semitone_pixels = 6
@@ -25,6 +25,9 @@ pub MeasuredScroller is Scroller {
     roll.scroll_left = min(max(roll.scroll_left, least), most)
   }
 }
+
+// This scrolls nothing, so the piano stays where it is.
+pub fn focus_roll() { document.element("div#roll").focus(prevent_scroll: true) }
 
 // A drag changes the tune only when it's let go.
 data Drag { at: Size, start_y: F64, pitch: Pitch }
@@ -78,7 +81,7 @@ pub view Roll(notes: [Note], sounding: Int?) {
           class="note"
           style.bottom="{(pitch - lowest_key) * semitone_pixels}px"
           on.pointerdown={
-            if event.button == 0 and not stops_the_page(event) {
+            if event.button == 0 and not scrolling.movement.is_stopped_by(event) {
               @drag = Drag { at, start_y: event.client_y, pitch: note.pitch }
             }
           }

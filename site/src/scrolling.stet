@@ -1,16 +1,12 @@
-// Tells a finger that's put down to stop the page from one that's meant to press something. A
-// browser makes no click of the first kind, but does send its pointer events.
+// Notes when the page last moved. presses.stet says what that means for a finger.
 import browser
+import ./presses { PageMovement }
 
-// A page that's coasting to rest may go several frames without moving a pixel.
-const settling_ms = 200.0
-
-// When the page last moved, on the clock of an event's `time_stamp`.
-var moved_at: F64? = none
+pub var movement = PageMovement {}
 
 // This is a port so that a test can do without it, since watching needs a real browser.
 pub port PageWatcher {
-  // Keeps `moved_at` up to date, for as long as the task that calls it runs.
+  // Keeps `movement` up to date, for as long as the task that calls it runs.
   watch()
 }
 
@@ -24,10 +20,4 @@ pub ScrollEvents is PageWatcher {
   }
 }
 
-fn note_movement() { @moved_at = window.performance.now() }
-
-pub fn has_moved_since(time: F64) -> Bool { @moved_at is some(moved) and moved >= time }
-
-pub fn stops_the_page(pointer: PointerEvent) -> Bool {
-  pointer.touch and has_moved_since(pointer.time_stamp - settling_ms)
-}
+fn note_movement() { @movement.latest = window.performance.now() }

@@ -1,10 +1,9 @@
 // The player's side of the page, with a tab for each thing that they do.
-import browser
 import widgets/tabs
 import ./arrange { Arrange }
+import ./composer { play_letter }
 import ./controls { Masthead }
 import ./listen { Listen }
-import ./piano { pitch_of_key }
 import ./studio
 import ./tune { fewest_notes }
 import ./write { Write }
@@ -20,15 +19,7 @@ table Tab | label: Str {
 pub view Workshop() {
   var open_tab = Tab.listen
 
-  fn play_key(key: KeyEvent) {
-    if @open_tab != :write { return }
-    piano.strike(pitch_of_key(key) else return)
-
-    // The arrow keys then go to the new note, and not to the tabs or the tempo.
-    document.element("div#roll").focus(prevent_scroll: true)
-  }
-
-  <main class="dark" on.keydown={play_key(event)}>
+  <main class="dark" on.keydown={if @open_tab == :write { play_letter(event) }}>
     <Masthead>
       <tabs.Tabs
         id="workshop"

@@ -2,7 +2,7 @@
 import icons { Icon }
 import ./composer { Composer }
 import ./editor
-import ./scrolling { PageWatcher, stops_the_page }
+import ./scrolling { PageWatcher }
 import ./sheet { Sheet, Title, most_title_characters, sheet_of }
 import ./songbook { Song }
 import ./studio
@@ -76,7 +76,7 @@ view TempoField() {
       max={fastest_tempo}
       step="5"
       value={studio.sheet.tempo}
-      on.pointerdown={@is_stopping_page = stops_the_page(event)}
+      on.pointerdown={@is_stopping_page = scrolling.movement.is_stopped_by(event)}
       on.pointerup={@is_stopping_page = false}
       on.pointercancel={@is_stopping_page = false}
       on.input={set_tempo(value)}
