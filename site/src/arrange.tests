@@ -1,7 +1,10 @@
 import json
 import random
 import test_tabs { BrowserTab, TabStorageArea, css, open_tab, role }
-import ./helpers { FakeScroller, FakeSpeaker, StillPage, click_all, every_other, jacques_pitches, listen_for, sounds_heard, starts_heard }
+import ./helpers {
+  FakeScroller, FakeSpeaker, StillPage, click_all, every_other, jacques_pitches, listen_for,
+  sounds_heard, starts_heard, writing, written,
+}
 import ./plan { Ramp }
 import ./roll { Scroller }
 import ./scrolling { PageWatcher }
@@ -34,8 +37,7 @@ test "the last cue in use can't be turned off" {
 }
 
 test "a preview follows the plan, and can be rewound" {
-  tab = open_tab("/")
-  tab.click("Write a tune")
+  tab = writing()
   tab.type("Tempo", "120")
   tab.click("Challenge a friend")
   tab.type("Length of the reveal", "20")
@@ -107,10 +109,7 @@ test "a first visit's reveal lets a song play through before anything moves" {
 }
 
 test "a slider may start just as the lap ends, and a warning refuses nothing" {
-  tab = open_tab("/")
-  for control in ["Write a tune", "Start afresh"] { tab.click(control) }
-  for key in "C4 G4 ".repeat(9).words() { tab.click(key) }
-  tab.type("Its name, for your friend to guess", "Mine")
+  tab = written("C4 G4 ".repeat(9), name: "Mine")
   tab.type("Tempo", "120")
   tab.click("Challenge a friend")
   expect tab.is_visible("One lap of the tune takes 9.0 seconds.") and not tab.is_visible(warning)

@@ -30,9 +30,7 @@ pub helper bookmark(tune: Tune, heard: Playhead) {
     if @holds_place { @played = @played.with_time(@playhead.time) } else { catch_up() }
 
     // If the laps gone by were counted again with other notes, the loop would jump.
-    if tune.notes != @counted_tune.notes {
-      @played = @played.without_laps(lap_time(@counted_tune))
-    }
+    if tune.notes != @counted_tune.notes { @played = @played.without_laps(lap_time(@counted_tune)) }
 
     @counted_tune = tune
     @played.position()

@@ -1,6 +1,9 @@
 import random
 import test_tabs { BrowserTab, css, open_blank_tab, open_tab }
-import ./helpers { FakeScroller, FakeSpeaker, StillPage, clock_in, every_other, joy_code, listen_for, sounds_heard, starts_heard, stop_after }
+import ./helpers {
+  FakeScroller, FakeSpeaker, StillPage, clock_in, every_other, joy_code, listen_for, name_field,
+  sounds_heard, starts_heard, stop_after, writing,
+}
 import ./roll { Scroller }
 import ./scrolling { PageWatcher }
 import ./speaker { Speaker }
@@ -159,9 +162,8 @@ test "what a friend has typed stays until they send it, whatever they do in betw
 
 // Names the tune `title`, and makes one guess at it when the clock shows 0:00.9.
 fn after_guessing(name: Str, title: Str) -> BrowserTab {
-  tab = open_tab("/")
-  tab.click("Write a tune")
-  tab.type("Its name, for your friend to guess", title)
+  tab = writing()
+  tab.type(name_field, title)
   for control in ["Challenge a friend", "Let them play here", "Start"] { tab.click(control) }
   listen_for(1s)
   tab.click("I know it!")
@@ -218,9 +220,8 @@ test "a damaged link says so, and leads on to the rest of the page" {
 }
 
 test "a link that's cut short is refused, even if the version's byte was pasted into its title" {
-  tab = open_tab("/")
-  tab.click("Write a tune")
-  tab.type("Its name, for your friend to guess", "Ode\u{1} to Joy")
+  tab = writing()
+  tab.type(name_field, "Ode\u{1} to Joy")
   for control in ["Challenge a friend", "Copy the link"] { tab.click(control) }
   code = (tab.copied() else "").cut('#').1 else ""
   expect Puzzle.from_code(code) is not none
@@ -240,9 +241,8 @@ test "a link that's cut short is refused, even if its title was saved with the v
 }
 
 test "a tune with no name can't be sent" {
-  tab = open_tab("/")
-  tab.click("Write a tune")
-  tab.type("Its name, for your friend to guess", " ")
+  tab = writing()
+  tab.type(name_field, " ")
   tab.click("Challenge a friend")
   expect not tab.is_visible("Copy the link")
   tab.click("Name the tune")

@@ -1,7 +1,7 @@
-import test_tabs { BrowserTab, css, open_tab, wait }
+import test_tabs { css, wait }
 import ./helpers {
-  FakeScroller, FakeSpeaker, StillPage, click_all, every_other, listen_for, pitches_auditioned,
-  sounds_heard, starts_heard,
+  FakeScroller, FakeSpeaker, StillPage, click_all, every_other, listen_for, name_field, notes_in,
+  pitches_auditioned, sounds_heard, starts_heard, written,
 }
 import ./roll { Scroller }
 import ./scrolling { PageWatcher }
@@ -9,16 +9,6 @@ import ./speaker { Speaker }
 import ./tune { pitch_name }
 
 with test_tabs, Speaker = FakeSpeaker {}, Scroller = FakeScroller {}, PageWatcher = StillPage {}
-
-fn written(keys: Str) -> BrowserTab {
-  tab = open_tab("/")
-  tab.click("Write a tune")
-  tab.click("Start afresh")
-  for key in keys.words() { tab.click(key) }
-  tab
-}
-
-fn notes_in(tab: BrowserTab) -> Text { tab.texts(css(".note")).join(" ") }
 
 test "the tune that's played on the piano and adjusted is the one that's hidden" {
   tab = written("C4 G4")
@@ -51,7 +41,7 @@ test "the computer's keys write and change notes, but not from a field or anothe
   tab.press("ctrl+z")
   expect tab.texts(css("output")) == ["C4, 1 beat"]
 
-  tab.press_in("Its name, for your friend to guess", "a")
+  tab.press_in(name_field, "a")
   tab.click("Listen")
   tab.press("a")
   tab.click("Add some notes")
@@ -139,16 +129,16 @@ test "deleting all of a borrowed song drops its name" {
   tab = written("")
   tab.click("Jingle Bells")
   for _ in 0..11 { tab.click("Delete") }
-  expect tab.value("Its name, for your friend to guess") == ""
+  expect tab.value(name_field) == ""
 }
 
 test "deleting a wrong first note keeps the name that was typed, even if a song has it too" {
   tab = written("")
-  tab.type("Its name, for your friend to guess", "Happy Birthday")
+  tab.type(name_field, "Happy Birthday")
   tab.click("C4")
   tab.reload()
   for control in ["Add some notes", "Delete"] { tab.click(control) }
-  expect tab.value("Its name, for your friend to guess") == "Happy Birthday"
+  expect tab.value(name_field) == "Happy Birthday"
 }
 
 test "a note is dragged to another pitch, as one step to undo" {

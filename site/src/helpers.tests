@@ -1,4 +1,4 @@
-import test_tabs { BrowserTab, css, role, wait }
+import test_tabs { BrowserTab, css, open_tab, role, wait }
 import ./mix { Sound }
 import ./plan { Plan, first_plan }
 import ./puzzle { Puzzle, answer_of }
@@ -80,6 +80,35 @@ pub const slow_code = "AAEAAAEtKGQBFFABCkYBUAQHJz9nU2xvdwE"
 pub fn click_all(tab: BrowserTab, controls: [Str]) {
   for control in controls { tab.click(control) }
 }
+
+pub const name_field = "Its name, for your friend to guess"
+
+// Opens a tab on "Write a tune".
+pub fn writing() -> BrowserTab {
+  tab = open_tab("/")
+  tab.click("Write a tune")
+  tab
+}
+
+// Starts afresh on "Write a tune", and presses the piano's keys, as in "C4 G4".
+pub fn write(tab: BrowserTab, keys: Str, name: Str? = none) {
+  tab.click("Write a tune")
+  if tab.count(css(".note")) > 0 { tab.click("Start afresh") }
+  click_all(tab, keys.words().list())
+  if name is some(typed) { tab.type(name_field, typed) }
+}
+
+// Opens a tab, and writes in it.
+pub fn written(keys: Str, name: Str? = none) -> BrowserTab {
+  tab = open_tab("/")
+  write(tab, keys, name: name)
+  tab
+}
+
+pub fn notes_in(tab: BrowserTab) -> Text { tab.texts(css(".note")).join(" ") }
+
+// The button that says yes when the page asks about removing a tune.
+pub fn agree() -> Text { css("dialog button", text: "Remove") }
 
 // Copies the link that the screen offers, and returns its part after the "#".
 pub fn copied_code(tab: BrowserTab, button: Str = "Copy the link") -> Text {

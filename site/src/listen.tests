@@ -1,5 +1,8 @@
 import test_tabs { BrowserTab, css, open_tab, wait }
-import ./helpers { FakeScroller, FakeSpeaker, StillPage, every_other, jacques_pitches, listen_for, sounds_heard, starts_heard }
+import ./helpers {
+  FakeScroller, FakeSpeaker, StillPage, click_all, every_other, jacques_pitches, listen_for,
+  sounds_heard, starts_heard, written,
+}
 import ./roll { Scroller }
 import ./scrolling { PageWatcher }
 import ./speaker { Speaker }
@@ -160,11 +163,8 @@ test "the bead that's lit is the one that's sounding" {
 }
 
 test "the decoys are drawn on the side where they're heard" {
-  tab = open_tab("/")
-  for control in ["Write a tune", "Start afresh", "C4", "C4", "C4", "C4", "Hide it", "left"] {
-    tab.click(control)
-  }
-
+  tab = written("C4 C4 C4 C4")
+  click_all(tab, ["Hide it", "left"])
   tab.type("Position", "100")
 
   // The first decoy is an eighth of the way round, at 212 / √2 each way, and then 48 to the left.

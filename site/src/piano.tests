@@ -1,16 +1,10 @@
 import random
-import test_tabs { BoundingBox, BrowserTab, css, open_blank_tab, open_tab, wait }
-import ./helpers { FakeSpeaker, click_all, pitches_auditioned }
+import test_tabs { BoundingBox, BrowserTab, css, open_blank_tab, wait }
+import ./helpers { FakeSpeaker, click_all, notes_in, pitches_auditioned, write, written }
 import ./speaker { Speaker }
 import ./tune { pitch_name }
 
 with test_tabs, Speaker = FakeSpeaker {}
-
-fn blank() -> BrowserTab {
-  tab = open_tab("/")
-  click_all(tab, ["Write a tune", "Start afresh"])
-  tab
-}
 
 // Starts afresh on a touch screen, and scrolls until the whole piano shows.
 fn blank_on_a_touch_screen(width: Int, height: Int) -> BrowserTab {
@@ -18,14 +12,12 @@ fn blank_on_a_touch_screen(width: Int, height: Int) -> BrowserTab {
   tab.add_touch_screen()
   tab.resize(width, height)
   tab.visit("/")
-  click_all(tab, ["Write a tune", "Start afresh"])
+  write(tab, "")
   piano = tab.bounding_box(css(".piano"))
   tab.scroll_by(css(".roll"), 0, max(piano.y + piano.height + 20.0 - F64(height), 0.0))
   wait(1s)
   tab
 }
-
-fn notes_in(tab: BrowserTab) -> Text { tab.texts(css(".note")).join(" ") }
 
 fn keys_in(tab: BrowserTab) -> List<BoundingBox> { tab.bounding_boxes(css(".piano button")) }
 
@@ -58,7 +50,7 @@ test "no key moves as the warning about a narrow tune comes and goes" {
 }
 
 test "the piano stays under the finger on a phone that's turned sideways" {
-  tab = blank()
+  tab = written("")
   tab.resize(800, 340)
   tab.hover("G5")
   tab.scroll_by("G5", 0, 60)
@@ -72,7 +64,7 @@ test "the piano stays under the finger on a phone that's turned sideways" {
 test "whatever moves the cursor, the notes scroll to it and the page stays still" {
   set_time_limit(120s)
   (width, height) = each((800, 340), (340, 500))
-  tab = blank()
+  tab = written("")
   tab.click("When the Saints Go Marching In")
   tab.resize(width, height)
   for control in ["Previous note", "Next note", "C6", "Delete"] {
@@ -255,7 +247,7 @@ test "no tap is lost while the notes scroll to follow them" {
 }
 
 test "a click and a letter write just after the wheel has moved the page" {
-  tab = blank()
+  tab = written("")
   tab.resize(1280, 600)
   before = tab.bounding_box("G4").y
   tab.scroll_by(css("h2"), 0, 200)

@@ -1,6 +1,8 @@
 import random
 import test_tabs { BrowserTab, css, open_tab, role, wait }
-import ./helpers { FakeScroller, FakeSpeaker, StillPage, catch_up, click_all, listen_for, slow_code, stop_after }
+import ./helpers {
+  FakeScroller, FakeSpeaker, StillPage, catch_up, click_all, listen_for, slow_code, stop_after,
+}
 import ./mix { Sound }
 import ./plan { Ramp }
 import ./puzzle { Puzzle }

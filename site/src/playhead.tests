@@ -1,5 +1,9 @@
 import test_tabs { BrowserTab, css, open_tab, wait }
-import ./helpers { FakeScroller, FakeSpeaker, StillPage, add_three_songs, catch_up, click_all, clock_in, copied_code, every_other, guess, heard_from_the_top, jacques_pitches, joy_code, listen_for, set_address, sounds_heard, stop_after }
+import ./helpers {
+  FakeScroller, FakeSpeaker, StillPage, add_three_songs, catch_up, click_all, clock_in, copied_code,
+  every_other, guess, heard_from_the_top, jacques_pitches, joy_code, listen_for, set_address,
+  sounds_heard, stop_after,
+}
 import ./mix { Sound }
 import ./roll { Scroller }
 import ./scrolling { PageWatcher }

@@ -1,7 +1,11 @@
 import json
 import random
 import test_tabs { BrowserTab, css, open_blank_tab, open_tab }
-import ./helpers { FakeScroller, FakeSpeaker, StillPage, add_three_songs, catch_up, click_all, clock_in, every_other, guess, heard_from_the_top, jacques_pitches, listen, listen_for, set_address, sounds_heard, standing_in, start, stop_after, three_songs }
+import ./helpers {
+  FakeScroller, FakeSpeaker, StillPage, add_three_songs, catch_up, click_all, clock_in, every_other,
+  guess, heard_from_the_top, jacques_pitches, listen, listen_for, set_address, sounds_heard,
+  standing_in, start, stop_after, three_songs,
+}
 import ./roll { Scroller }
 import ./round { Guess }
 import ./scrolling { PageWatcher }

@@ -1,5 +1,8 @@
 import test_tabs { BrowserTab, css, open_tab }
-import ./helpers { FakeScroller, FakeSpeaker, StillPage, add_three_songs, click_all, clock_in, copied_code, guess, joy_code, listen, listen_for, set_address, standing_in, start, stop_after, three_songs }
+import ./helpers {
+  FakeScroller, FakeSpeaker, StillPage, add_three_songs, click_all, clock_in, copied_code, guess,
+  joy_code, listen, listen_for, set_address, standing_in, start, stop_after, three_songs,
+}
 import ./mix { Sound }
 import ./roll { Scroller }
 import ./scrolling { PageWatcher }

@@ -1,6 +1,8 @@
 import random
-import test_tabs { BrowserTab, becomes_true, css, open_tab }
-import ./helpers { FakeScroller, FakeSpeaker, StillPage }
+import test_tabs { BrowserTab, becomes_true, css }
+import ./helpers {
+  FakeScroller, FakeSpeaker, StillPage, agree, name_field, notes_in, write, writing, written,
+}
 import ./roll { Scroller }
 import ./scrolling { PageWatcher }
 import ./speaker { Speaker }
@@ -8,35 +10,16 @@ import ./tune { length_name, pitch_name }
 
 with test_tabs, Speaker = FakeSpeaker {}, Scroller = FakeScroller {}, PageWatcher = StillPage {}
 
-const name_field = "Its name, for your friend to guess"
-
-fn writing() -> BrowserTab {
-  tab = open_tab("/")
-  tab.click("Write a tune")
-  tab
-}
-
 fn reopen(tab: BrowserTab) {
   tab.reload()
   tab.click("Write a tune")
 }
 
-fn write(tab: BrowserTab, keys: Str, name: Str) {
-  if tab.is_enabled("Start afresh") { tab.click("Start afresh") }
-  for key in keys.words() { tab.click(key) }
-  tab.type(name_field, name)
-}
-
-fn notes_in(tab: BrowserTab) -> Text { tab.texts(css(".note")).join(" ") }
-
-fn agree() -> Text { css("dialog button", text: "Remove") }
-
 fn shelf_in(tab: BrowserTab) -> List<Text> { tab.texts(css(".shelved")) }
 
 // The player has written a tune, borrowed a song over it, and reloaded.
 fn after_the_bride() -> BrowserTab {
-  tab = writing()
-  write(tab, "C4 F4 F4 F4 C4 G4 E4 F4", "Here Comes the Bride")
+  tab = written("C4 F4 F4 F4 C4 G4 E4 F4", name: "Here Comes the Bride")
   tab.type("Tempo", "200")
   tab.click("Ode to Joy")
   reopen(tab)
@@ -81,7 +64,7 @@ test "editing a shelved tune makes another, and Undo takes neither off the shelf
 
 test "Remove asks first, and then the tune is gone for good" {
   tab = after_the_bride()
-  write(tab, "C4 D4", "")
+  write(tab, "C4 D4", name: "")
   tab.click("Start afresh")
   for control in ["Remove Untitled, 2 notes", "Keep it"] { tab.click(control) }
   expect shelf_in(tab) == ["Untitled 2 notes", "Here Comes the Bride 8 notes"]
@@ -100,7 +83,7 @@ test "Remove asks first, and then the tune is gone for good" {
 test "Remove takes the tune that it asked about, though another tab has shelved one meanwhile" {
   (first, second) = (after_the_bride(), writing())
   first.click("Remove Here Comes the Bride, 8 notes")
-  write(second, "C4", "Here Comes the Bride")
+  write(second, "C4", name: "Here Comes the Bride")
   second.click("Start afresh")
   first.click(agree())
   for tab in [first, second] { expect shelf_in(tab) == ["Here Comes the Bride 1 note"] }
@@ -108,9 +91,9 @@ test "Remove takes the tune that it asked about, though another tab has shelved 
 
 test "two tabs share the shelf" {
   (first, second) = (writing(), writing())
-  write(first, "C4", "One")
+  write(first, "C4", name: "One")
   first.click("Start afresh")
-  write(second, "D4", "Two")
+  write(second, "D4", name: "Two")
   second.click("Start afresh")
   for tab in [first, second] {
     expect shelf_in(tab) == ["Two 1 note", "One 1 note"]
@@ -147,15 +130,13 @@ test "a shelved tune opens with the decoys and the reveal as they're set now" {
 }
 
 test "a name of only spaces is shown as Untitled, and comes back as it was typed" {
-  tab = writing()
-  write(tab, "C4", " \u{3000}")
+  tab = written("C4", name: " \u{3000}")
   for control in ["Start afresh", "Untitled 1 note"] { tab.click(control) }
   expect tab.value(name_field) == " \u{3000}"
 }
 
 test "a tune that can't be shelved stays in the editor, and is shelved once there's room" {
-  tab = writing()
-  write(tab, "C4 D4", "Mine")
+  tab = written("C4 D4", name: "Mine")
   tab.set_storage_full(true)
   for _ in 0..2 { tab.click("Ode to Joy") }
   expect tab.is_visible("This browser couldn’t save your tune, so it hasn’t been replaced.")
@@ -273,7 +254,7 @@ test "no tune is lost to whatever replaces it, and each comes back as it was" {
 
 test "no tune is lost to whatever replaces it while the browser's storage is full" {
   tab = after_the_bride()
-  write(tab, "C4 D4 E4 G4", "Mine")
+  write(tab, "C4 D4 E4 G4", name: "Mine")
   tab.set_storage_full(true)
   control = each("Ode to Joy", "Start afresh", "Here Comes the Bride 8 notes")
   tab.click(control)

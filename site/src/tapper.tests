@@ -1,6 +1,6 @@
 import random
-import test_tabs { BrowserTab, css, open_tab, wait }
-import ./helpers { FakeScroller, FakeSpeaker, StillPage }
+import test_tabs { BrowserTab, css, wait }
+import ./helpers { FakeScroller, FakeSpeaker, StillPage, notes_in, written }
 import ./roll { Scroller }
 import ./scrolling { PageWatcher }
 import ./speaker { Speaker }
@@ -8,11 +8,8 @@ import ./speaker { Speaker }
 with test_tabs, Speaker = FakeSpeaker {}, Scroller = FakeScroller {}, PageWatcher = StillPage {}
 
 fn ready_to_tap() -> BrowserTab {
-  tab = open_tab("/")
-  for control in ["Write a tune", "Start afresh", "C4", "D4", "E4", "F4", "G4", "Tap the rhythm"] {
-    tab.click(control)
-  }
-
+  tab = written("C4 D4 E4 F4 G4")
+  tab.click("Tap the rhythm")
   tab
 }
 
@@ -95,7 +92,7 @@ test "a tap too many doesn't play the piano that lies under the pad" {
     wait(500ms)
   }
 
-  expect tab.texts(css(".note")) == ["C4", "D4", "E4", "F4", "G4"]
+  expect notes_in(tab) == "C4 D4 E4 F4 G4"
 }
 
 test "the pad stays where it is after the last tap, and further taps change nothing" {
@@ -112,7 +109,7 @@ test "the pad stays where it is after the last tap, and further taps change noth
   }
 
   tab.press("escape")
-  expect tab.texts(css(".note")) == ["C4", "D4", "E4", "F4", "G4"]
+  expect notes_in(tab) == "C4 D4 E4 F4 G4"
   expect rhythm_in(tab) == "1 ½ 1½ 1 1 at 120"
   tab.click("Undo")
   expect rhythm_in(tab) == "1 1 1 1 1 at 180"

@@ -1,6 +1,7 @@
 import test_tabs { css, open_blank_tab, open_tab }
 import ./helpers {
-  FakeScroller, FakeSpeaker, StillPage, every_other, listen_for, sounds_heard, starts_heard,
+  FakeScroller, FakeSpeaker, StillPage, every_other, listen_for, name_field, notes_in, sounds_heard,
+  starts_heard, writing,
 }
 import ./roll { Scroller }
 import ./scrolling { PageWatcher }
@@ -8,11 +9,8 @@ import ./speaker { Speaker }
 
 with test_tabs, Speaker = FakeSpeaker {}, Scroller = FakeScroller {}, PageWatcher = StillPage {}
 
-const name_field = "Its name, for your friend to guess"
-
 test "a borrowed song is hidden at the chosen tempo, even after a reload" {
-  tab = open_tab("/")
-  tab.click("Write a tune")
+  tab = writing()
   tab.click("Happy Birthday")
   tab.type("Tempo", "120")
   tab.reload()
@@ -32,13 +30,12 @@ test "work that an earlier version saved is still there, and stays once it's bee
   tab.reload()
   expect tab.attribute("left", "aria-pressed") == "true"
   tab.click("Write a tune")
-  expect tab.texts(css(".note")) == ["C4", "D4", "E4", "G4", "A4"]
+  expect notes_in(tab) == "C4 D4 E4 G4 A4"
   expect tab.value(name_field) == "Mine" and tab.value("Tempo") == "120"
 }
 
 test "a burst of typing is undone as one step" {
-  tab = open_tab("/")
-  tab.click("Write a tune")
+  tab = writing()
   tab.click("Ode to Joy")
   for typed in ["N", "Ni", "Ninth"] { tab.type(name_field, typed) }
   tab.click("Undo")

@@ -1,6 +1,9 @@
 import json
 import test_tabs { BrowserTab, css, open_tab, wait }
-import ./helpers { FakeScroller, FakeSpeaker, StillPage, add_three_songs, click_all, copied_code, guess, three_songs }
+import ./helpers {
+  FakeScroller, FakeSpeaker, StillPage, add_three_songs, agree, click_all, copied_code, guess,
+  name_field, three_songs, write,
+}
 import ./roll { Scroller }
 import ./scrolling { PageWatcher }
 import ./sheet { Sheet }
@@ -8,8 +11,6 @@ import ./speaker { Speaker }
 import ./tune { Note }
 
 with test_tabs, Speaker = FakeSpeaker {}, Scroller = FakeScroller {}, PageWatcher = StillPage {}
-
-const name_field = "Its name, for your friend to guess"
 
 fn with_three_songs() -> BrowserTab {
   tab = open_tab("/")
@@ -96,8 +97,6 @@ test "an eleventh name is refused, but one of the ten can be replaced" {
   expect names_in(tab) == names and sizes_in(tab)[3] == "15 notes, revealed in 45 seconds"
 }
 
-fn agree() -> Text { css("dialog button", text: "Remove") }
-
 test "a tune moves up or down, but not off either end" {
   tab = with_three_songs()
   click_all(tab, ["Your set", "Move Jingle Bells up"])
@@ -137,15 +136,10 @@ test "a tune that another tab removes while the page asks to replace it is added
   expect names_in(second) == ["Ode to Joy", "Jingle Bells", "Frère Jacques"]
 }
 
-fn write_mine(tab: BrowserTab) {
-  click_all(tab, ["Write a tune", "Start afresh", "C4", "D4", "E4", "F4"])
-  tab.type(name_field, "Mine")
-}
-
 test "Open shelves the editor's tune, and gives back the link that was added" {
   tab = open_tab("/")
   codes = add_three_songs(tab)
-  write_mine(tab)
+  write(tab, "C4 D4 E4 F4", name: "Mine")
   for (at, name) in [(1, "Ode to Joy"), (0, "Frère Jacques"), (2, "Jingle Bells")] {
     click_all(tab, ["Your set", "Open {name}"])
     expect tab.value(name_field) == name and tab.texts(css(".shelved")) == ["Mine 4 notes"]
@@ -159,7 +153,7 @@ test "Open shelves the editor's tune, and gives back the link that was added" {
 
 test "Open changes nothing if the editor's tune can't be shelved" {
   tab = with_three_songs()
-  write_mine(tab)
+  write(tab, "C4 D4 E4 F4", name: "Mine")
   tab.click("Challenge a friend")
   code = copied_code(tab)
   tab.set_storage_full(true)
@@ -170,7 +164,7 @@ test "Open changes nothing if the editor's tune can't be shelved" {
 
 test "after Open, a song's name goes with its last note, and a typed one stays" {
   tab = with_three_songs()
-  write_mine(tab)
+  write(tab, "C4 D4 E4 F4", name: "Mine")
   add_as(tab, "Happy Birthday")
   (name, notes, left) = each(("Jingle Bells", 11, ""), ("Happy Birthday", 4, "Happy Birthday"))
   click_all(tab, ["Your set", "Open {name}"])
