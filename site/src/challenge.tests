@@ -1,8 +1,8 @@
 import random
 import test_tabs { BrowserTab, css, open_blank_tab, open_tab }
 import ./helpers {
-  FakeScroller, FakeSpeaker, StillPage, clock_in, every_other, joy_code, listen_for, name_field,
-  sounds_heard, starts_heard, stop_after, writing,
+  FakeScroller, FakeSpeaker, StillPage, clock_in, every_other, guess, joy_code, listen_for,
+  name_field, sounds_heard, starts_heard, stop_after, writing,
 }
 import ./roll { Scroller }
 import ./scrolling { PageWatcher }
@@ -22,19 +22,10 @@ fn arranged() -> BrowserTab {
   tab
 }
 
-// The clock starts with the first sound, 60 ms after the press, so it shows a little under `time`.
-fn stopped_after(time: Duration) -> BrowserTab {
+fn handed_to_friend() -> BrowserTab {
   tab = arranged()
   tab.click("Let them play here")
-  tab.click("Start")
-  listen_for(time)
-  tab.click("I know it!")
   tab
-}
-
-fn guess(tab: BrowserTab, name: Str) {
-  tab.type("Its name", name)
-  tab.press("enter")
 }
 
 test "a friend who opens the link hears what was previewed, and isn't shown the answer" {
@@ -93,7 +84,8 @@ test "a link that was already sent plays as it did, to beyond the end of its rev
 }
 
 test "a right guess ends with the time at which the clock was stopped" {
-  tab = stopped_after(10s)
+  tab = handed_to_friend()
+  stop_after(tab, 9.92s)
   listen_for(3s)
   guess(tab, "ode to joy")
   expect tab.texts(css(".clock")) == ["0:09.9"]
@@ -108,14 +100,13 @@ test "a right guess ends with the time at which the clock was stopped" {
 }
 
 test "a wrong guess costs five seconds, and doesn't move the reveal on" {
-  tab = stopped_after(3s)
+  tab = handed_to_friend()
+  stop_after(tab, 2.92s)
   guess(tab, "Yesterday")
   tab.press("enter")
   expect tab.is_visible("It isn’t “Yesterday”. That added 5 seconds.")
   expect tab.texts(css(".clock")) == ["0:07.9"]
-  tab.click("Keep listening")
-  listen_for(1s)
-  tab.click("I know it!")
+  stop_after(tab, 0.92s)
   guess(tab, "Ode to Joy")
   expect tab.texts(css(".clock")) == ["0:08.8"]
   expect tab.is_visible("That’s 0:03.8 of listening, and 1 wrong guess.")
@@ -123,17 +114,17 @@ test "a wrong guess costs five seconds, and doesn't move the reveal on" {
 }
 
 test "a guess that's half typed is still there after listening some more" {
-  tab = stopped_after(1s)
+  tab = handed_to_friend()
+  stop_after(tab, 1s)
   tab.type("Its name", "Ode to")
-  tab.click("Keep listening")
-  listen_for(1s)
-  tab.click("I know it!")
+  stop_after(tab, 1s)
   expect tab.value("Its name") == "Ode to"
 }
 
 test "what a friend has typed stays until they send it, whatever they do in between" {
   var rng = random.new(each(0..4))
-  tab = stopped_after(1s)
+  tab = handed_to_friend()
+  stop_after(tab, 1s)
   var unsent = ""
   for _ in 0..12 {
     match rng.below(4) {
@@ -149,11 +140,7 @@ test "what a friend has typed stays until they send it, whatever they do in betw
         tab.hide()
         tab.show()
       }
-      else => {
-        tab.click("Keep listening")
-        listen_for(200ms)
-        tab.click("I know it!")
-      }
+      else => stop_after(tab, 200ms)
     }
 
     expect tab.value("Its name") == unsent
@@ -164,9 +151,8 @@ test "what a friend has typed stays until they send it, whatever they do in betw
 fn after_guessing(name: Str, title: Str) -> BrowserTab {
   tab = writing()
   tab.type(name_field, title)
-  for control in ["Challenge a friend", "Let them play here", "Start"] { tab.click(control) }
-  listen_for(1s)
-  tab.click("I know it!")
+  for control in ["Challenge a friend", "Let them play here"] { tab.click(control) }
+  stop_after(tab, 0.92s)
   guess(tab, name)
   tab
 }
@@ -184,7 +170,8 @@ test "a name with another number in it adds five seconds" {
 }
 
 test "a friend who knew it by another name can count that as right" {
-  tab = stopped_after(2s)
+  tab = handed_to_friend()
+  stop_after(tab, 1.92s)
   guess(tab, "Beethoven's Ninth")
   tab.click("Show me the answer")
   tab.click("Count it as right")
@@ -206,7 +193,8 @@ test "a single tune that's given up has no time, until the last guess is counted
 }
 
 test "going back in mid-round stops the sound" {
-  tab = stopped_after(1s)
+  tab = handed_to_friend()
+  stop_after(tab, 1s)
   tab.click("Keep listening")
   tab.back()
   expect Speaker.hush.calls.size == 2 and tab.is_visible("Write a tune")
@@ -252,12 +240,11 @@ test "a tune with no name can't be sent" {
 // Returns the words and the threads that a friend sees after listening to a song for a while.
 fn seen_by_friend(song: Str, time: Duration) -> List<Text?> {
   tab = open_tab("/", browser: "{song} for {time}")
-  for control in ["Write a tune", song, "Challenge a friend", "Let them play here", "Start"] {
+  for control in ["Write a tune", song, "Challenge a friend", "Let them play here"] {
     tab.click(control)
   }
 
-  listen_for(time)
-  tab.click("I know it!")
+  stop_after(tab, time)
   [
     tab.texts(css("main")).join(""),
     tab.attribute(css(".tune path:first-of-type"), "d"),
@@ -273,7 +260,8 @@ test "two songs of fourteen notes look the same to a friend until the decoys sta
 }
 
 test "afterward the tune can be heard hidden, or alone" {
-  tab = stopped_after(10s)
+  tab = handed_to_friend()
+  stop_after(tab, 10s)
   tab.click("Show me the answer")
   before = sounds_heard().size
   (choice, stride) = each(("Hidden", 2), ("Alone", 1))

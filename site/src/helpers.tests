@@ -60,6 +60,12 @@ pub fn heard_from_the_top(tab: BrowserTab, time: Duration) -> (List<Sound>, List
   (calls.map(call => call.args.sound), calls.map(call => call.args.at - calls[0].args.at))
 }
 
+// Whether the bead for a step of the lap is lit. The top one is step 0.
+pub fn is_lit(tab: BrowserTab, step: Int) -> Bool {
+  strand = if step % 2 == 0 { "tune" } else { "decoys" }
+  tab.count(css(".{strand} g:nth-of-type({step / 2 + 1}) .lit")) == 1
+}
+
 // Picks notes out of a mixture, or decoys if `from` is odd.
 pub fn every_other<T: Copy>(items: [T], count: Size, from: Size = 0) -> List<T> {
   List.filled_by(count, at => items[from + 2 * at])
@@ -181,5 +187,12 @@ pub fn guess(tab: BrowserTab, name: Str) {
 }
 
 pub fn clock_in(tab: BrowserTab) -> Text { tab.texts(css(".clock")).join(" ") }
+
+// Reads a time such as "1:05.3".
+pub fn tenths_in(clock: Str) -> Int {
+  (minutes, some(rest)) = clock.cut(':') else panic("a clock has a colon")
+  600 * (minutes.to_int() else panic("minutes"))
+    + (rest.replace(".", "").to_int() else panic("seconds"))
+}
 
 pub fn standing_in(tab: BrowserTab) -> List<Text> { tab.texts(css(".standing p")) }

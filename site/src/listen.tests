@@ -1,6 +1,6 @@
 import test_tabs { BrowserTab, css, open_tab, wait }
 import ./helpers {
-  FakeScroller, FakeSpeaker, StillPage, click_all, every_other, jacques_pitches, listen_for,
+  FakeScroller, FakeSpeaker, StillPage, click_all, every_other, is_lit, jacques_pitches, listen_for,
   sounds_heard, starts_heard, written,
 }
 import ./roll { Scroller }
@@ -157,9 +157,9 @@ test "the bead that's lit is the one that's sounding" {
 
   // The page sees the fake's clock one wait late. So it's 440 ms into the loop here, and then 640.
   listen_for(600ms)
-  expect tab.count(css(".tune g:nth-of-type(2) .lit")) == 1
+  expect is_lit(tab, 2)
   listen_for(200ms)
-  expect tab.count(css(".decoys g:nth-of-type(2) .lit")) == 1
+  expect is_lit(tab, 3)
 }
 
 test "the decoys are drawn on the side where they're heard" {

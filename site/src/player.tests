@@ -1,7 +1,8 @@
 import random
 import test_tabs { BrowserTab, css, open_tab, role, wait }
 import ./helpers {
-  FakeScroller, FakeSpeaker, StillPage, catch_up, click_all, listen_for, slow_code, stop_after,
+  FakeScroller, FakeSpeaker, StillPage, catch_up, click_all, is_lit, listen_for, slow_code,
+  stop_after,
 }
 import ./mix { Sound }
 import ./plan { Ramp }
@@ -121,11 +122,6 @@ fn is_played_from(
   }
 
   true
-}
-
-fn is_lit(tab: BrowserTab, step: Int) -> Bool {
-  strand = if step % 2 == 0 { "tune" } else { "decoys" }
-  tab.count(css(".{strand} g:nth-of-type({step / 2 + 1}) .lit")) == 1
 }
 
 // Presses a button. Returns how long its first sound took to start, and a step's bead to light.

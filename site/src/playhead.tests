@@ -1,8 +1,8 @@
 import test_tabs { BrowserTab, css, open_tab, wait }
 import ./helpers {
   FakeScroller, FakeSpeaker, StillPage, add_three_songs, catch_up, click_all, clock_in, copied_code,
-  every_other, guess, heard_from_the_top, jacques_pitches, joy_code, listen_for, set_address,
-  sounds_heard, stop_after,
+  every_other, guess, heard_from_the_top, is_lit, jacques_pitches, joy_code, listen_for,
+  set_address, sounds_heard, stop_after,
 }
 import ./mix { Sound }
 import ./roll { Scroller }
@@ -12,10 +12,6 @@ import ./speaker { Speaker }
 with test_tabs, Speaker = FakeSpeaker {}, Scroller = FakeScroller {}, PageWatcher = StillPage {}
 
 fn pitches_of(sounds: [Sound]) -> List<Int> { sounds.map(sound => sound.pitch) }
-
-fn is_top_bead_lit(tab: BrowserTab) -> Bool {
-  tab.count(css(".lit")) == 1 and tab.count(css(".tune g:first-of-type .lit")) == 1
-}
 
 test "after a pause, From the top plays from the first note, and goes round as usual" {
   tab = open_tab("/")
@@ -40,11 +36,11 @@ test "the top bead is the first to light, and the next follows when it sounds" {
 
   // The page sees the fake's clock one wait late. So it's 40 ms into the loop, then 140 and 240.
   listen_for(200ms)
-  expect is_top_bead_lit(tab)
+  expect is_lit(tab, 0) and tab.count(css(".lit")) == 1
   listen_for(100ms)
-  expect is_top_bead_lit(tab)
+  expect is_lit(tab, 0) and tab.count(css(".lit")) == 1
   listen_for(100ms)
-  expect tab.count(css(".decoys g:first-of-type .lit")) == 1
+  expect is_lit(tab, 1)
 }
 
 test "each press stops what was sounding, and starts again" {

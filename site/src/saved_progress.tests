@@ -4,7 +4,7 @@ import test_tabs { BrowserTab, css, open_blank_tab, open_tab }
 import ./helpers {
   FakeScroller, FakeSpeaker, StillPage, add_three_songs, catch_up, click_all, clock_in, every_other,
   guess, heard_from_the_top, jacques_pitches, listen, listen_for, set_address, sounds_heard,
-  standing_in, start, stop_after, three_songs,
+  standing_in, start, stop_after, tenths_in, three_songs,
 }
 import ./roll { Scroller }
 import ./round { Guess }
@@ -239,12 +239,6 @@ test "From the top loses no note when another tab turns out to have listened muc
   from =
     calls.find_last_where(call => call.args.at == calls[0].args.at) else panic("there's a first")
   expect every_other(calls[from..].map(call => call.args.sound.pitch), 8) == jacques_pitches[..8]
-}
-
-fn tenths_in(clock: Str) -> Int {
-  (minutes, some(rest)) = clock.cut(':') else panic("a clock has a colon")
-  600 * (minutes.to_int() else panic("minutes"))
-    + (rest.replace(".", "").to_int() else panic("seconds"))
 }
 
 // The model has what a friend would note down: the wrong guesses, how long anything has played, and

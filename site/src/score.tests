@@ -1,4 +1,4 @@
-import ./helpers { three_songs }
+import ./helpers { tenths_in, three_songs }
 import ./round { Guess }
 
 fn after_misses(count: Int) -> Round {
@@ -34,13 +34,8 @@ test "giving up scores the longer of the listening and the reveal, and 30 second
   expect Scores(three_songs(), [given_up(time)]).total == score
 }
 
-fn tenths_shown(text: Str) -> Int? {
-  (minutes, rest) = text.cut(':')
-  600 * (try minutes.to_int()) + (try (try rest).replace(".", "").to_int())
-}
-
 test "a score's text shows every tenth of it" (score: u32) {
-  expect tenths_shown(score_text(score)) == Int(score)
+  expect tenths_in(score_text(score)) == Int(score)
 }
 
 expect Scores(three_songs(), []).total == 0
