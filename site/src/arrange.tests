@@ -2,8 +2,8 @@ import json
 import random
 import test_tabs { BrowserTab, TabStorageArea, css, open_tab, role }
 import ./helpers {
-  FakeScroller, FakeSpeaker, StillPage, click_all, every_other, jacques_pitches, listen_for,
-  sounds_heard, starts_heard, writing, written,
+  FakeScroller, FakeSpeaker, StillPage, click_all, copied_code, every_other, jacques_pitches,
+  listen_for, sounds_heard, starts_heard, writing, written,
 }
 import ./plan { Ramp }
 import ./roll { Scroller }
@@ -17,8 +17,7 @@ with test_tabs, Speaker = FakeSpeaker {}, Scroller = FakeScroller {}, PageWatche
 
 test "the lanes show what was arranged, even after a reload" {
   tab = open_tab("/")
-  tab.click("left")
-  tab.click("Challenge a friend")
+  click_all(tab, ["left", "Challenge a friend"])
   tab.type("Length of the reveal", "20")
   tab.type("Pitch starts", "25")
   tab.type("Pitch finishes", "75")
@@ -32,7 +31,7 @@ test "the lanes show what was arranged, even after a reload" {
 
 test "the last cue in use can't be turned off" {
   tab = open_tab("/")
-  for control in ["Challenge a friend", "Pitch", "Position"] { tab.click(control) }
+  click_all(tab, ["Challenge a friend", "Pitch", "Position"])
   expect tab.is_disabled("Tone") and not tab.is_disabled("Pitch")
 }
 
@@ -86,12 +85,12 @@ const warning =
   "A slider starts before the first lap ends, so your friend won’t hear the whole tune hidden."
 
 fn arrange_song(tab: BrowserTab, title: Str) {
-  for control in ["Write a tune", title, "Challenge a friend"] { tab.click(control) }
+  click_all(tab, ["Write a tune", title, "Challenge a friend"])
 }
 
 test "a reveal that moves the very first decoy gets a warning" {
   tab = open_tab("/")
-  for control in ["Challenge a friend", "Tone", "Position"] { tab.click(control) }
+  click_all(tab, ["Challenge a friend", "Tone", "Position"])
   expect not tab.is_visible(warning)
   tab.type("Pitch starts", "0")
   tab.type("Pitch finishes", "0")
@@ -114,14 +113,14 @@ test "a slider may start just as the lap ends, and a warning refuses nothing" {
   tab.click("Challenge a friend")
   expect tab.is_visible("One lap of the tune takes 9.0 seconds.") and not tab.is_visible(warning)
 
-  for control in ["Write a tune", "E4", "Challenge a friend"] { tab.click(control) }
+  click_all(tab, ["Write a tune", "E4", "Challenge a friend"])
   expect tab.is_visible("One lap of the tune takes 9.5 seconds.") and tab.is_visible(warning)
-  tab.click("Copy the link")
+  code = copied_code(tab)
   tab.click("Position")
   expect not tab.is_visible(warning)
 
   // The last decoy starts at 9.25 seconds, and the position takes 22.5 from 9.
-  friend = open_tab("/#{(tab.copied() else "").cut('#').1 else ""}", browser: "phone")
+  friend = open_tab("/#{code}", browser: "phone")
   before = sounds_heard().size
   friend.click("Start")
   listen_for(10s)
@@ -139,7 +138,7 @@ test "a reveal that was saved stays as it was, and gets the warning" {
   plan_part = each(`,"plan":` + saved_plan, "")
   tab.store(area, key, `{"sheet":` + json.encode(sheet_of(Song.joy)) + plan_part + "}")
   tab.reload()
-  for control in ["New decoys", "Challenge a friend"] { tab.click(control) }
+  click_all(tab, ["New decoys", "Challenge a friend"])
   expect tab.texts(css(".reading"))
     == ["18–45 s, to 24 semitones higher", "9–36 s, to 100% pluck", "5–32 s, to 100% right"]
   expect tab.is_visible("One lap of the tune takes 5.3 seconds.") and tab.is_visible(warning)
@@ -157,7 +156,7 @@ test "the sliders stay where they are when the warning comes" {
 // Plays the puzzle that's been arranged as a friend would, for a little over `time`, and expects
 // that nothing sets the decoys of its first lap apart from its notes.
 fn expect_first_lap_hidden(tab: BrowserTab, notes: [Note], time: Duration) {
-  for control in ["Let them play here", "Start"] { tab.click(control) }
+  click_all(tab, ["Let them play here", "Start"])
   listen_for(time + 200ms)
   pitches = notes.map(note => note.pitch).sorted()
   for sound in sounds_heard()[..2 * notes.size] {

@@ -1,8 +1,8 @@
 import random
 import test_tabs { BrowserTab, css, open_blank_tab, open_tab }
 import ./helpers {
-  FakeScroller, FakeSpeaker, StillPage, clock_in, every_other, guess, joy_code, listen_for,
-  name_field, sounds_heard, starts_heard, stop_after, writing,
+  FakeScroller, FakeSpeaker, StillPage, click_all, clock_in, copied_code, every_other, guess,
+  joy_code, listen_for, name_field, sounds_heard, starts_heard, stop_after, writing,
 }
 import ./roll { Scroller }
 import ./scrolling { PageWatcher }
@@ -12,9 +12,7 @@ with test_tabs, Speaker = FakeSpeaker {}, Scroller = FakeScroller {}, PageWatche
 
 fn arranged() -> BrowserTab {
   tab = open_tab("/")
-  for control in ["bell", "New decoys", "Write a tune", "Ode to Joy", "Challenge a friend"] {
-    tab.click(control)
-  }
+  click_all(tab, ["bell", "New decoys", "Write a tune", "Ode to Joy", "Challenge a friend"])
 
   tab.type("Length of the reveal", "20")
   tab.type("Tone starts", "20")
@@ -34,10 +32,9 @@ test "a friend who opens the link hears what was previewed, and isn't shown the 
   listen_for(10s)
   tab.click("Pause")
   previewed = sounds_heard()
-  tab.click("Copy the link")
-  (_, code) = (tab.copied() else "").cut('#')
+  code = copied_code(tab)
 
-  friend = open_tab("/#{code else ""}", browser: "phone")
+  friend = open_tab("/#{code}", browser: "phone")
   friend.click("Start")
   listen_for(10s)
   expect sounds_heard() == previewed + previewed
@@ -151,7 +148,7 @@ test "what a friend has typed stays until they send it, whatever they do in betw
 fn after_guessing(name: Str, title: Str) -> BrowserTab {
   tab = writing()
   tab.type(name_field, title)
-  for control in ["Challenge a friend", "Let them play here"] { tab.click(control) }
+  click_all(tab, ["Challenge a friend", "Let them play here"])
   stop_after(tab, 0.92s)
   guess(tab, name)
   tab
@@ -173,8 +170,7 @@ test "a friend who knew it by another name can count that as right" {
   tab = handed_to_friend()
   stop_after(tab, 1.92s)
   guess(tab, "Beethoven's Ninth")
-  tab.click("Show me the answer")
-  tab.click("Count it as right")
+  click_all(tab, ["Show me the answer", "Count it as right"])
   expect tab.texts(css(".clock")) == ["0:01.9"]
 }
 
@@ -210,8 +206,8 @@ test "a damaged link says so, and leads on to the rest of the page" {
 test "a link that's cut short is refused, even if the version's byte was pasted into its title" {
   tab = writing()
   tab.type(name_field, "Ode\u{1} to Joy")
-  for control in ["Challenge a friend", "Copy the link"] { tab.click(control) }
-  code = (tab.copied() else "").cut('#').1 else ""
+  tab.click("Challenge a friend")
+  code = copied_code(tab)
   expect Puzzle.from_code(code) is not none
   for size in 0..code.size { expect Puzzle.from_code(code.first_bytes(size)) is none }
 }
@@ -222,8 +218,8 @@ test "a link that's cut short is refused, even if its title was saved with the v
   sheet = `{"title":"Ode\u0001 to Joy","notes":[` + notes + "]}"
   tab.store(:local, "hidden-tune", `{"sheet":` + sheet + "}")
   tab.visit("/")
-  for control in ["Challenge a friend", "Copy the link"] { tab.click(control) }
-  code = (tab.copied() else "").cut('#').1 else ""
+  tab.click("Challenge a friend")
+  code = copied_code(tab)
   for size in 0..code.size { expect Puzzle.from_code(code.first_bytes(size)) is none }
   expect Puzzle.from_code(code)?.title == "Ode to Joy"
 }
@@ -240,9 +236,7 @@ test "a tune with no name can't be sent" {
 // Returns the words and the threads that a friend sees after listening to a song for a while.
 fn seen_by_friend(song: Str, time: Duration) -> List<Text?> {
   tab = open_tab("/", browser: "{song} for {time}")
-  for control in ["Write a tune", song, "Challenge a friend", "Let them play here"] {
-    tab.click(control)
-  }
+  click_all(tab, ["Write a tune", song, "Challenge a friend", "Let them play here"])
 
   stop_after(tab, time)
   [

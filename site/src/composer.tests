@@ -12,12 +12,11 @@ with test_tabs, Speaker = FakeSpeaker {}, Scroller = FakeScroller {}, PageWatche
 
 test "the tune that's played on the piano and adjusted is the one that's hidden" {
   tab = written("C4 G4")
-  for control in ["Longer", "Longer", "E5", "Shorter", "Lower", "C6"] { tab.click(control) }
+  click_all(tab, ["Longer", "Longer", "E5", "Shorter", "Lower", "C6"])
   expect notes_in(tab) == "C4 G4 D♯5 C6" and tab.is_disabled("Higher")
   expect pitches_auditioned()[..2] == [60, 67]
 
-  tab.click("Hide it")
-  tab.click("Play")
+  click_all(tab, ["Hide it", "Play"])
   listen_for(2s)
   expect every_other(sounds_heard(), 5).map(note => note.pitch) == [60, 67, 75, 84, 60]
   expect every_other(starts_heard(), 5) == [0, 333, 1000, 1166, 1500]
@@ -25,10 +24,9 @@ test "the tune that's played on the piano and adjusted is the one that's hidden"
 
 test "a note goes in at the cursor, even before the first" {
   tab = written("C4 D4 E4")
-  tab.click("Note 1: C4, length 1")
-  tab.click("A4")
+  click_all(tab, ["Note 1: C4, length 1", "A4"])
   expect notes_in(tab) == "C4 A4 D4 E4" and tab.texts(css("output")) == ["A4, 1 beat"]
-  for control in ["Previous note", "Delete"] { tab.click(control) }
+  click_all(tab, ["Previous note", "Delete"])
   expect tab.is_disabled("Delete")
   tab.click("B4")
   expect notes_in(tab) == "B4 A4 D4 E4"
@@ -137,7 +135,7 @@ test "deleting a wrong first note keeps the name that was typed, even if a song 
   tab.type(name_field, "Happy Birthday")
   tab.click("C4")
   tab.reload()
-  for control in ["Add some notes", "Delete"] { tab.click(control) }
+  click_all(tab, ["Add some notes", "Delete"])
   expect tab.value(name_field) == "Happy Birthday"
 }
 
@@ -154,7 +152,7 @@ test "a note is dragged to another pitch, as one step to undo" {
 
 test "tapping sets the lengths and the tempo, unless it's canceled" {
   tab = written("C4 D4 E4 G4")
-  for control in ["Hear it", "Tap the rhythm", "Tap", "Tap", "Cancel"] { tab.click(control) }
+  click_all(tab, ["Hear it", "Tap the rhythm", "Tap", "Tap", "Cancel"])
   expect tab.value("Tempo") == "180" and Speaker.hush.calls.size == 1
 
   before = pitches_auditioned().size
@@ -182,7 +180,7 @@ test "a dotted rhythm plays back as it was tapped" {
   expect tab.value("Tempo") == "200" and notes_in(tab) == "C4 F4 F4 F4 C4 G4 E4 F4"
   expect tab.is_visible("Note 2: F4, length 1½") and tab.is_visible("Note 3: F4, length ½")
 
-  for control in ["Hide it", "Play"] { tab.click(control) }
+  click_all(tab, ["Hide it", "Play"])
   listen_for(5s)
   expect every_other(starts_heard(), 9) == [0, 600, 1050, 1200, 2400, 3000, 3450, 3600, 4800]
 }

@@ -16,7 +16,7 @@ test "the sliders say where they've put the decoys" {
   tab.type("Tone", "30")
   tab.type("Position", "80")
   expect tab.texts(css(".reading")) == ["12 semitones higher", "30% pluck", "80% right"]
-  for choice in ["lower", "bell", "left"] { tab.click(choice) }
+  click_all(tab, ["lower", "bell", "left"])
   expect tab.texts(css(".reading")) == ["12 semitones lower", "30% bell", "80% left"]
 }
 
@@ -85,8 +85,7 @@ test "a pause is silent, and playing goes on from the sound that was due" {
 
 test "the tune alone keeps its timing, and has no decoys" {
   tab = open_tab("/")
-  tab.click("Tune alone")
-  tab.click("Play")
+  click_all(tab, ["Tune alone", "Play"])
   listen_for(6s)
   expect sounds_heard()[..14].map(sound => sound.pitch) == jacques_pitches
   expect starts_heard()[..3] == [0, 352, 705]
@@ -133,8 +132,7 @@ test "after the page has been too busy, the loop goes on without losing a note o
 
 test "leaving the screen stops the sound" {
   tab = open_tab("/")
-  tab.click("Play")
-  tab.click("Write a tune")
+  click_all(tab, ["Play", "Write a tune"])
   before = sounds_heard().size
   listen_for(2s)
   expect Speaker.hush.calls.size == 1 and sounds_heard().size == before

@@ -1,5 +1,5 @@
 import test_tabs { BrowserTab, css, open_tab }
-import ./helpers { FakeScroller, FakeSpeaker, StillPage }
+import ./helpers { FakeScroller, FakeSpeaker, StillPage, click_all }
 import ./roll { Scroller }
 import ./scrolling { PageWatcher }
 import ./speaker { Speaker }
@@ -23,7 +23,7 @@ fn is_turned(from: (F64, F64), angle: F64, to: (F64, F64)) -> Bool {
 test "a hidden tune's beads are evenly spaced, and its decoys are the same shape a step on" {
   (song, notes) = each(("Jingle Bells", 11), ("When the Saints Go Marching In", 16))
   tab = open_tab("/")
-  for control in ["lower", "left", "Write a tune", song, "Hide it"] { tab.click(control) }
+  click_all(tab, ["lower", "left", "Write a tune", song, "Hide it"])
   one_step = pi / F64(notes)
 
   expect tab.count(css(".bead")) == 2 * notes

@@ -1,7 +1,8 @@
 import random
 import test_tabs { BrowserTab, becomes_true, css }
 import ./helpers {
-  FakeScroller, FakeSpeaker, StillPage, agree, name_field, notes_in, write, writing, written,
+  FakeScroller, FakeSpeaker, StillPage, agree, click_all, name_field, notes_in, write, writing,
+  written,
 }
 import ./roll { Scroller }
 import ./scrolling { PageWatcher }
@@ -38,7 +39,7 @@ test "a tune that a borrowed song replaced is on the shelf after a reload" {
 
 test "a song is shelved only once it's been changed" {
   tab = writing()
-  for control in ["Ode to Joy", "Start afresh", "Jingle Bells"] { tab.click(control) }
+  click_all(tab, ["Ode to Joy", "Start afresh", "Jingle Bells"])
   expect not tab.is_visible("Your tunes")
   tab.type("Tempo", "150")
   tab.click("Jingle Bells")
@@ -49,9 +50,7 @@ test "a song is shelved only once it's been changed" {
 
 test "editing a shelved tune makes another, and Undo takes neither off the shelf" {
   tab = after_the_bride()
-  for control in ["Here Comes the Bride 8 notes", "G4", "Here Comes the Bride 8 notes"] {
-    tab.click(control)
-  }
+  click_all(tab, ["Here Comes the Bride 8 notes", "G4", "Here Comes the Bride 8 notes"])
 
   both: List<Text> = ["Here Comes the Bride 9 notes", "Here Comes the Bride 8 notes"]
   expect notes_in(tab) == "C4 F4 F4 F4 C4 G4 E4 F4" and shelf_in(tab) == both
@@ -66,7 +65,7 @@ test "Remove asks first, and then the tune is gone for good" {
   tab = after_the_bride()
   write(tab, "C4 D4", name: "")
   tab.click("Start afresh")
-  for control in ["Remove Untitled, 2 notes", "Keep it"] { tab.click(control) }
+  click_all(tab, ["Remove Untitled, 2 notes", "Keep it"])
   expect shelf_in(tab) == ["Untitled 2 notes", "Here Comes the Bride 8 notes"]
 
   tab.click("Remove Untitled, 2 notes")
@@ -76,7 +75,7 @@ test "Remove asks first, and then the tune is gone for good" {
   expect shelf_in(tab) == ["Here Comes the Bride 8 notes"] and notes_in(tab) == ""
   reopen(tab)
   expect shelf_in(tab) == ["Here Comes the Bride 8 notes"]
-  for control in ["Remove Here Comes the Bride, 8 notes", agree()] { tab.click(control) }
+  click_all(tab, ["Remove Here Comes the Bride, 8 notes", agree()])
   expect not tab.is_visible("Your tunes")
 }
 
@@ -119,9 +118,7 @@ test "a shelved tune opens with the decoys and the reveal as they're set now" {
   }
 
   link = tab.attribute(css("a.button"), "href")
-  for control in ["Write a tune", "Ode to Joy", "Here Comes the Bride 8 notes"] {
-    tab.click(control)
-  }
+  click_all(tab, ["Write a tune", "Ode to Joy", "Here Comes the Bride 8 notes"])
 
   tab.click("Challenge a friend")
   expect tab.attribute(css("a.button"), "href") == link
@@ -131,7 +128,7 @@ test "a shelved tune opens with the decoys and the reveal as they're set now" {
 
 test "a name of only spaces is shown as Untitled, and comes back as it was typed" {
   tab = written("C4", name: " \u{3000}")
-  for control in ["Start afresh", "Untitled 1 note"] { tab.click(control) }
+  click_all(tab, ["Start afresh", "Untitled 1 note"])
   expect tab.value(name_field) == " \u{3000}"
 }
 
@@ -261,7 +258,7 @@ test "no tune is lost to whatever replaces it while the browser's storage is ful
 
   // Once there's room, any change saves whatever is in the editor.
   tab.set_storage_full(false)
-  for step in ["Challenge a friend", "Tone"] { tab.click(step) }
+  click_all(tab, ["Challenge a friend", "Tone"])
   reopen(tab)
   expect notes_in(tab) == "C4 D4 E4 G4" or shelf_in(tab).has("Mine 4 notes")
 }

@@ -1,7 +1,7 @@
 import test_tabs { css, open_blank_tab, open_tab }
 import ./helpers {
-  FakeScroller, FakeSpeaker, StillPage, every_other, listen_for, name_field, notes_in, sounds_heard,
-  starts_heard, writing,
+  FakeScroller, FakeSpeaker, StillPage, click_all, every_other, listen_for, name_field, notes_in,
+  sounds_heard, starts_heard, writing,
 }
 import ./roll { Scroller }
 import ./scrolling { PageWatcher }
@@ -26,7 +26,7 @@ test "work that an earlier version saved is still there, and stays once it's bee
   sheet = "\{\"title\":\"Mine\",\"notes\":[{notes}],\"tempo\":120}"
   tab.store(:local, "hidden-tune", "\{\"sheet\":{sheet},\"destination\":\{\"side\":\"left\"}}")
   tab.visit("/")
-  for control in ["Write a tune", "A4"] { tab.click(control) }
+  click_all(tab, ["Write a tune", "A4"])
   tab.reload()
   expect tab.attribute("left", "aria-pressed") == "true"
   tab.click("Write a tune")
@@ -48,10 +48,8 @@ test "a burst of typing is undone as one step" {
 
 test "Undo can't erase what was done in another tab" {
   (first, second) = (open_tab("/"), open_tab("/"))
-  first.click("Write a tune")
-  first.click("Ode to Joy")
-  second.click("Write a tune")
-  second.click("Jingle Bells")
+  click_all(first, ["Write a tune", "Ode to Joy"])
+  click_all(second, ["Write a tune", "Jingle Bells"])
   expect first.value(name_field) == "Jingle Bells" and first.is_disabled("Undo")
 }
 
@@ -68,7 +66,7 @@ test "a tune that a song replaced comes back with Undo, though another tab has n
 
 test "Undo and Redo last until another tab changes the tune, and undo none of that tab's work" {
   (first, second) = (open_tab("/"), open_tab("/"))
-  for step in ["Write a tune", "Jingle Bells", "Ode to Joy", "Undo"] { first.click(step) }
+  click_all(first, ["Write a tune", "Jingle Bells", "Ode to Joy", "Undo"])
   (screen, control) = each(
     ("Listen", "New decoys"),
     ("Listen", "lower"),
@@ -79,8 +77,7 @@ test "Undo and Redo last until another tab changes the tune, and undo none of th
     ("Write a tune", "Shorter"),
     ("Write a tune", "Start afresh"),
   )
-  second.click(screen)
-  second.click(control)
+  click_all(second, [screen, control])
   is_same_tune = screen != "Write a tune"
   expect first.is_enabled("Undo") == is_same_tune and first.is_enabled("Redo") == is_same_tune
   if not is_same_tune { return }
