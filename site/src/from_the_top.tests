@@ -1,3 +1,4 @@
+// Tests of the button "From the top", on each screen that has it.
 import test_tabs { BrowserTab, css, open_tab, wait }
 import ./helpers {
   FakeScroller, FakeSpeaker, StillPage, add_three_songs, catch_up, click_all, clock_in, copied_code,
