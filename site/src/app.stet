@@ -7,9 +7,10 @@ import ./editor
 import ./link { code_in }
 import ./player
 import ./roll { MeasuredScroller, Scroller }
+import ./saved_set
+import ./saved_shelf
 import ./scrolling { PageWatcher, ScrollEvents }
 import ./speaker { Speaker, WebAudio }
-import ./studio
 import ./workshop { Workshop }
 import ./your_set
 import ./your_tunes
@@ -24,8 +25,8 @@ claim never uses Speaker.play except [player.play_step]
 claim never uses Speaker.play_aside except [editor.audition]
 
 // Only the button that asks first removes a tune from the shelf, or from the set.
-claim never uses studio.remove_shelved except [your_tunes.ask_to_remove]
-claim never uses studio.remove_from_set except [your_set.ask_to_remove]
+claim never uses saved_shelf.remove except [your_tunes.ask_to_remove]
+claim never uses saved_set.remove except [your_set.ask_to_remove]
 
 const config = site.Config { base: "./" }
 

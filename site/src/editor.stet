@@ -3,6 +3,7 @@ import widgets/shortcuts
 import widgets/toasts
 import ./mix { Sound }
 import ./puzzle { Puzzle }
+import ./saved_shelf
 import ./sheet { Nudge, Sheet, nudged }
 import ./speaker { Speaker }
 import ./studio
@@ -29,7 +30,7 @@ pub fn audition(pitch: Pitch) {
 pub action start_from(sheet: Sheet, hidden_as: Puzzle? = none) {
   queue if running
 
-  if await studio.open(sheet) {
+  if await saved_shelf.shelve_and_open(sheet) {
     @placed_cursor = none
     if hidden_as is some(puzzle) { studio.hide_as_in(puzzle) }
   } else {

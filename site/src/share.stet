@@ -5,7 +5,7 @@ import widgets/dialog
 import widgets/toasts
 import ./controls
 import ./puzzle { Puzzle }
-import ./studio
+import ./saved_set
 import ./tune_set { most_tunes }
 
 pub view Share(puzzle: Puzzle, on.name) {
@@ -34,7 +34,7 @@ pub fn link_to(code: Str) -> Text { "{window.location.origin}{window.location.pa
 action add_to_set(puzzle: Puzzle) {
   skip if running
 
-  var addition = await studio.add_to_set(puzzle, may_replace: false)
+  var addition = await saved_set.add(puzzle, may_replace: false)
   if addition == :name_is_taken {
     is_agreed = await dialog.confirm(
       "Replace the tune of this name in your set?",
@@ -42,9 +42,7 @@ action add_to_set(puzzle: Puzzle) {
       accept: "Replace it",
       decline: "Keep the old one",
     )
-    if is_agreed {
-      addition = await studio.add_to_set(puzzle, may_replace: true)
-    }
+    if is_agreed { addition = await saved_set.add(puzzle, may_replace: true) }
   }
 
   match addition {

@@ -1,4 +1,5 @@
-// What the player has made so far, which the browser keeps between visits.
+// The tune that the player is working on, and how it's hidden, which the browser keeps between
+// visits.
 import json { Json }
 import storage
 import extra/undo
@@ -6,10 +7,8 @@ import ./plan { Plan, first_plan }
 import ./puzzle { Puzzle }
 import ./separation { Destination }
 import ./sheet { Sheet, sheet_of }
-import ./shelf { is_only_copy, newest_first, next_key }
 import ./songbook { Song }
 import ./tune { Tune }
-import ./tune_set { Addition, TuneSet }
 import ./weave { Weave }
 
 data Work {
@@ -42,70 +41,23 @@ live work = storage.slot(
   on.outside_change: forget_stale_history(),
 )
 
-// Each tune is a record of its own, so there's room for any number, and two tabs can add at once.
-live shelf = storage.records<Sheet>("hidden-tune-shelf")
-
-live tune_set = storage.slot("hidden-tune-set", TuneSet(), area: :unsent)
-
-pub live set_puzzles = @tune_set.value.puzzles
-pub live shelved = newest_first(@shelf.all)
 pub live sheet = @work.value.sheet
 pub live seed = @work.value.seed
 pub live destination = @work.value.destination
 pub live plan = @work.value.plan
 pub live weave = Tune.from_notes(@sheet.notes, @sheet.tempo).map(tune => Weave(tune, @seed))
+pub live has_failed_to_save = @work.has_failed
 pub live can_undo = @history.can_undo()
 pub live can_redo = @history.can_redo()
+
+// Takes in what another tab has saved, in case this one hasn't heard of it yet.
+pub fn read_again() { @work.read_again() }
 
 pub fn revise(revised: Sheet, field: Field? = none) {
   if revised == @sheet { return }
   if field is none or field != @last_field { @history.record(@sheet) }
   save(revised, field)
 }
-
-// Replaces the tune that's being written, once that's safe on the shelf. Returns false, and leaves
-// the tune as it is, if it couldn't be put there.
-pub fn open(opened: Sheet) -> Bool {
-  // Even a song waits, since work that a crash took may be about to come back in its place.
-  await until not @shelf.is_loading
-
-  // The tune may change while it's being shelved, here or in another tab.
-  loop {
-    @work.read_again()
-    if not is_only_copy(@sheet, @shelf.all) { break }
-    if not await shelve(@sheet) { return false }
-  }
-
-  revise(opened)
-  true
-}
-
-// Waits until the tune is on disk, and returns false if it can't be saved.
-fn shelve(written: Sheet) -> Bool {
-  id = next_key(@shelf.all, Clock.now(), Random.bytes(16))
-  @shelf.set(id, written)
-  await until @shelf.is_saved or @shelf.has_failed
-
-  // In a browser that saves nothing at all, the shelf lasts as long as the editor would have.
-  if @shelf.is_saved or (@shelf.is_unavailable and @work.has_failed) { return true }
-
-  // A copy that's not on disk mustn't pass for one that is.
-  @shelf.remove(id)
-  false
-}
-
-pub fn remove_shelved(id: Str) { @shelf.remove(id) }
-
-pub fn add_to_set(puzzle: Puzzle, may_replace: Bool) -> Addition {
-  // As in `open`, a set that a crash took may be about to come back.
-  await until not @shelf.is_loading
-
-  @tune_set.change(it => it.add(puzzle, may_replace))
-}
-
-pub fn move_in_set(title: Str, to: Size) { @tune_set.change(it => it.move(title, to)) }
-
-pub fn remove_from_set(title: Str) { @tune_set.change(it => it.remove(title)) }
 
 pub fn undo_revision() {
   var revised = copy @sheet

@@ -5,9 +5,9 @@ import widgets/dialog
 import ./arrange { early_warning }
 import ./editor
 import ./puzzle { Puzzle }
+import ./saved_set
 import ./set_link { SetLink }
 import ./share { Send }
-import ./studio
 
 pub view YourSet(on.open) {
   <section class="panel set">
@@ -15,20 +15,20 @@ pub view YourSet(on.open) {
       <h2>"Send several tunes in one link."</h2>
       <p>"Your friend plays them in this order, and gets one score for them all."</p>
     </hgroup>
-    if studio.set_puzzles.is_empty() {
+    if saved_set.puzzles.is_empty() {
       <p class="empty">"Your set is empty. Press “Add to the set” in “Challenge a friend”."</p>
     } else {
       <Sortable
-        items={studio.set_puzzles}
+        items={saved_set.puzzles}
         id={puzzle => Text(puzzle.title)}
         name={puzzle => puzzle.title}
         label="Your set"
         tabindex="-1"
-        on.move={studio.move_in_set(value.id, value.to.index)}
+        on.move={saved_set.move(value.id, value.to.index)}
       >
         view row(puzzle) { <Entry puzzle={puzzle} on.open={on.open()}/> }
       </Sortable>
-      if SetLink.of(studio.set_puzzles) is some(link) {
+      if SetLink.of(saved_set.puzzles) is some(link) {
         <div class="row"><Send code={link.code()}/></div>
       } else {
         <p class="muted">"Add one more tune, and the set will have a link."</p>
@@ -43,7 +43,7 @@ view Entry(puzzle: Puzzle, on.open) {
     on.open()
   }
 
-  at = studio.set_puzzles.find(puzzle) else return
+  at = saved_set.puzzles.find(puzzle) else return
 
   <div class="entry">
     <div class="summary">
@@ -59,15 +59,15 @@ view Entry(puzzle: Puzzle, on.open) {
         class="ghost small icon"
         aria-label="Move {puzzle.title} up"
         disabled={at == 0}
-        on.click={studio.move_in_set(puzzle.title, at - 1)}
+        on.click={saved_set.move(puzzle.title, at - 1)}
       >
         <Icon name={icons.arrow_up}/>
       </button>
       <button
         class="ghost small icon"
         aria-label="Move {puzzle.title} down"
-        disabled={at == studio.set_puzzles.size - 1}
-        on.click={studio.move_in_set(puzzle.title, at + 1)}
+        disabled={at == saved_set.puzzles.size - 1}
+        on.click={saved_set.move(puzzle.title, at + 1)}
       >
         <Icon name={icons.arrow_down}/>
       </button>
@@ -92,5 +92,5 @@ action ask_to_remove(title: Text) {
     decline: "Keep it",
     is_destructive: true,
   )
-  if is_agreed { studio.remove_from_set(title) }
+  if is_agreed { saved_set.remove(title) }
 }

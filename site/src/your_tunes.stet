@@ -2,17 +2,18 @@
 import unicode
 import widgets/dialog
 import ./editor
+import ./saved_shelf
 import ./sheet { Sheet }
 import ./shelf { Shelved, is_same_tune }
 import ./studio
 
 pub view YourTunes() {
-  if studio.shelved.is_empty() { return }
+  if saved_shelf.tunes.is_empty() { return }
 
   <section class="shelf" aria-labelledby="your-tunes">
     <h3 id="your-tunes">"Your tunes"</h3>
     <ul tabindex="-1">
-      for tune in studio.shelved {
+      for tune in saved_shelf.tunes {
         <li>
           <button
             class="ghost shelved"
@@ -45,7 +46,7 @@ action ask_to_remove(tune: Shelved) {
     decline: "Keep it",
     is_destructive: true,
   )
-  if is_agreed { studio.remove_shelved(tune.id) }
+  if is_agreed { saved_shelf.remove(tune.id) }
 }
 
 fn size_of(sheet: Sheet) -> Text { sheet.notes.size.with_noun("note", "notes") }

@@ -6,6 +6,7 @@ import ./helpers {
 }
 import ./roll { Scroller }
 import ./scrolling { PageWatcher }
+import ./songbook { Song }
 import ./speaker { Speaker }
 import ./tune { length_name, pitch_name }
 
