@@ -2,9 +2,9 @@
 // visits.
 import json { Json }
 import storage
-import extra/undo
 import ./plan { Plan, first_plan }
 import ./puzzle { Puzzle }
+import ./revisions { Field, Revisions }
 import ./separation { Destination }
 import ./sheet { Sheet, sheet_of }
 import ./songbook { Song }
@@ -20,14 +20,7 @@ data Work {
 
 Work is Json
 
-// Several changes in a row to one of these fields are undone together.
-pub type Field = title | tempo
-
-var history = undo.History<Sheet>.new()
-var last_field: Field? = none
-
-// The sheet that the history leads up to.
-var last_saved: Sheet? = none
+var history = Revisions()
 
 // Earlier versions of the page saved here. It stands in until something is changed.
 live earlier_work =
@@ -55,32 +48,21 @@ pub fn read_again() { @work.read_again() }
 
 pub fn revise(revised: Sheet, field: Field? = none) {
   if revised == @sheet { return }
-  if field is none or field != @last_field { @history.record(@sheet) }
-  save(revised, field)
+  @history.record(@sheet, revised, field)
+  save(revised)
 }
 
 pub fn undo_revision() {
-  var revised = copy @sheet
-  if @history.undo(edit revised) { save(revised, none) }
+  if @history.undo(@sheet) is some(earlier) { save(earlier) }
 }
 
 pub fn redo_revision() {
-  var revised = copy @sheet
-  if @history.redo(edit revised) { save(revised, none) }
+  if @history.redo(@sheet) is some(later) { save(later) }
 }
 
-fn save(revised: Sheet, field: Field?) {
-  @last_field = field
-  @last_saved = revised
-  @work.change(it => it.sheet = revised)
-}
+fn forget_stale_history() { @history.forget_if_stale(@sheet) }
 
-// Undo would erase a tune that another tab has written.
-fn forget_stale_history() {
-  if @last_saved == @sheet { return }
-  @history.clear()
-  @last_field = none
-}
+fn save(revised: Sheet) { @work.change(it => it.sheet = revised) }
 
 pub fn arrange(arranged: Plan) { @work.change(it => it.plan = arranged) }
 
