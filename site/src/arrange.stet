@@ -1,7 +1,7 @@
 // The screen where the player arranges a reveal, previews it and sends it.
 import ./controls { PlayButton }
 import ./mix { lap_time }
-import ./plan { Plan, clock_text, fewest_seconds, most_seconds, seconds_text }
+import ./plan { Plan, early_warning, clock_text, fewest_seconds, most_seconds, seconds_text }
 import ./player { player }
 import ./puzzle { Puzzle, answer_of }
 import ./ring { Ring }
@@ -9,9 +9,6 @@ import ./share { Share }
 import ./studio
 import ./timeline { Timeline }
 import ./weave { Weave }
-
-pub const early_warning =
-  "A slider starts before the first lap ends, so your friend won’t hear the whole tune hidden."
 
 pub view Arrange(weave: Weave, on.name) {
   live puzzle = Puzzle {

@@ -10,7 +10,7 @@ import ./sheet { Nudge }
 import ./studio
 import ./tapper { Tapper }
 import ./tune { fewest_notes, length_name, most_notes, pitch_name }
-import ./weave { Weave }
+import ./weave { Weave, is_narrow }
 
 // The page's outermost element has to call this while the composer shows, since only that hears a
 // key wherever the focus is.
@@ -91,7 +91,7 @@ fn summary() -> Text {
   count = studio.sheet.notes.size
   weave = studio.weave
     else return "Add at least {(fewest_notes - count).with_noun("more note", "more notes")}."
-  if weave.tune.highest() - weave.tune.lowest() < 3 { return narrow_warning(count) }
+  if is_narrow(weave.tune) { return narrow_warning(count) }
   "{count} notes"
 }
 

@@ -1,7 +1,11 @@
-// Finds the code of a tune or a set in what follows a link's "#".
+// Puts the code of a tune or a set in a link, and finds it again in what follows the "#".
+import browser
 import ./puzzle { Puzzle }
 import ./seal { is_changed_at, is_cut }
 import ./set_link { SetLink }
+
+// The code goes in the fragment, which a browser never sends to a server.
+pub fn link_to(code: Str) -> Text { "{window.location.origin}{window.location.pathname}#{code}" }
 
 // A link that ends a sentence often has these stuck to it.
 const punctuation = ascii_set(".,;:!?)")

@@ -104,6 +104,10 @@ pub fn Plan.starts_early(self, tune: Tune) -> Bool {
   Cue.all.any(cue => @ramp(cue).is_used and @time_at(@ramp(cue).from) < lap_time(tune))
 }
 
+// What the player is told of a reveal that starts early.
+pub const early_warning =
+  "A slider starts before the first lap ends, so your friend won’t hear the whole tune hidden."
+
 // Unless the player is warned, every note and decoy of the first lap is at full concealment.
 pub proof fn first_lap_is_hidden(plan: Plan, tune: Tune, step: Size) {
   require not plan.starts_early(tune) and step < 2 * tune.notes.size

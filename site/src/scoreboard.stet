@@ -2,9 +2,9 @@
 import fields
 import extra/data_table
 import ./controls
+import ./link { link_to }
 import ./score { Scores, describe_lead, score_text }
 import ./set_link { SetLink }
-import ./share { link_to }
 
 data Row { number: Int, title: Text, is_found: Text, wrong_guesses: Int, score: Text }
 Row is fields.Fields

@@ -1,9 +1,9 @@
 // Hands a puzzle to a friend, by a link or on this device, or keeps it for a set.
-import browser
 import icons { Icon }
 import widgets/dialog
 import widgets/toasts
 import ./controls
+import ./link { link_to }
 import ./puzzle { Puzzle }
 import ./saved_set
 import ./tune_set { most_tunes }
@@ -26,9 +26,6 @@ pub view Send(code: Str) {
   </button>
   <a class="button" href="#{code}">"Let them play here"</a>
 }
-
-// The code goes in the fragment, which a browser never sends to a server.
-pub fn link_to(code: Str) -> Text { "{window.location.origin}{window.location.pathname}#{code}" }
 
 // A friend may be looking at "Challenge a friend", so nothing here shows the tune's name.
 action add_to_set(puzzle: Puzzle) {

@@ -13,6 +13,9 @@ pub spec fn is_in_range(pitch: Int, tune: Tune) -> Bool {
     and (any note in tune.notes { pitch <= note.pitch })
 }
 
+// Whether a tune's notes are so close in pitch that a decoy may have to echo one beside it.
+pub fn is_narrow(tune: Tune) -> Bool { tune.highest() - tune.lowest() < 3 }
+
 // The same tune and seed always give the same decoys, so a link has to carry only the seed.
 pub fn Weave.new(tune: Tune, seed: u16) -> Weave {
   claim result.tune == tune
@@ -36,6 +39,14 @@ pub fn Weave.new(tune: Tune, seed: u16) -> Weave {
   }
 
   Weave { tune, decoys }
+}
+
+// The page warns of every tune that could have an echo.
+pub proof fn only_a_narrow_tune_echoes(tune: Tune, seed: u16) {
+  require not is_narrow(tune)
+  claim every at, decoy in Weave(tune, seed).decoys {
+    decoy != tune.notes[at].pitch and decoy != tune.notes[(at + 1) % tune.notes.size].pitch
+  }
 }
 
 // The place between two neighboring notes.

@@ -2,8 +2,8 @@
 import icons { Icon }
 import extra/sortable { Sortable }
 import widgets/dialog
-import ./arrange { early_warning }
 import ./editor
+import ./plan { early_warning }
 import ./puzzle { Puzzle }
 import ./saved_set
 import ./set_link { SetLink }
