@@ -1,12 +1,13 @@
 // The screen where the player arranges a reveal, previews it and sends it.
 import ./controls { PlayButton }
 import ./mix { lap_time }
-import ./plan { Plan, early_warning, clock_text, fewest_seconds, most_seconds, seconds_text }
+import ./plan { Plan, early_warning, fewest_seconds, most_seconds }
 import ./player { player }
 import ./puzzle { Puzzle, answer_of }
 import ./ring { Ring }
 import ./share { Share }
 import ./studio
+import ./tenths { clock_text, nearest_tenths, seconds_text, whole_tenths }
 import ./timeline { Timeline }
 import ./weave { Weave }
 
@@ -28,7 +29,7 @@ pub view Arrange(weave: Weave, on.name) {
         if @preview.elapsed == 0 {
           "Preview"
         } else {
-          <span role="timer">{clock_text(@preview.elapsed)}</span>
+          <span role="timer">{clock_text(whole_tenths(@preview.elapsed))}</span>
           <button class="link" on.click={@preview.stop()}>"Rewind"</button>
         }
       </p>
@@ -60,7 +61,7 @@ pub view Arrange(weave: Weave, on.name) {
       />
       <div class="lap">
         <p class="muted">
-          "One lap of the tune takes {seconds_text(lap_time(weave.tune))} seconds."
+          "One lap of the tune takes {seconds_text(nearest_tenths(lap_time(weave.tune)))} seconds."
         </p>
         <p class="warning" role="status">
           if studio.plan.starts_early(weave.tune) { {early_warning} }

@@ -1,12 +1,13 @@
 // The friend's side of the page, which a link opens.
 import ./controls { Masthead }
 import ./game { Game }
-import ./plan { clock_text }
 import ./puzzle { Puzzle }
 import ./result { Result }
 import ./round { Round }
+import ./score { score_of }
 import ./set_challenge { SetChallenge }
 import ./set_link { SetLink }
+import ./tenths { clock_text }
 
 pub view Challenge(code: Str) {
   live opened = Puzzle.from_code(code)
@@ -32,13 +33,13 @@ view SingleTune(puzzle: Puzzle) {
 
   if @round.outcome is some(outcome) {
     <Result puzzle={puzzle} round={@round} outcome={outcome} on.accept={@round.accept_last_miss()}>
-      if outcome is :solved(time) {
-        score = clock_text(@round.with_penalties(time))
+      if outcome is :solved(_) {
+        time = clock_text(score_of(@round, outcome, puzzle.plan))
         <div class="row">
-          <p class="clock">{score}</p>
+          <p class="clock">{time}</p>
           <button
             class="small end"
-            on.click={controls.copy_text("I found your hidden tune in {score}.")}
+            on.click={controls.copy_text("I found your hidden tune in {time}.")}
           >
             "Copy my time"
           </button>

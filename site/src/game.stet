@@ -1,10 +1,10 @@
 // A round that hasn't ended, where the reveal plays against the clock.
-import ./plan { clock_text }
 import ./player { player }
 import ./playhead { Playhead }
 import ./puzzle { Puzzle }
 import ./ring { FromTheTop, Ring }
 import ./round { Guess, Round, penalty_seconds }
+import ./tenths { clock_text, whole_tenths }
 import ./weave { Weave }
 
 table Phase | heading: Str                | advice: Str                                    | button: Str {
@@ -59,7 +59,9 @@ pub view Game(
       }
     </Ring>
     <section class="panel">
-      <p class="clock" role="timer">{clock_text(round.with_penalties(@clock.elapsed))}</p>
+      <p class="clock" role="timer">
+        {clock_text(whole_tenths(round.with_penalties(@clock.elapsed)))}
+      </p>
       <progress
         aria-label="The reveal"
         max={puzzle.plan.time_at(100)}

@@ -5,7 +5,7 @@ import ./puzzle { Puzzle, answer_of }
 import ./roll { Scroller }
 import ./scrolling { PageWatcher }
 import ./separation { Destination, Instrument }
-import ./set_link { SetLink }
+import ./set_link { ScoreToBeat, SetLink }
 import ./songbook { Song }
 import ./speaker { Speaker }
 
@@ -160,7 +160,7 @@ fn puzzle_of(song: Song, seed: u16, instrument: Instrument, seconds: Int) -> Puz
 
 pub fn start() -> Text { role(:button, "Start") }
 
-pub fn set_address(to_beat: Size? = none) -> Text {
+pub fn set_address(to_beat: ScoreToBeat? = none) -> Text {
   "/#{SetLink { puzzles: three_songs(), to_beat }.code()}"
 }
 

@@ -116,19 +116,5 @@ pub proof fn first_lap_is_hidden(plan: Plan, tune: Tune, step: Size) {
   earlier_steps_start_sooner(tune, step, 2 * tune.notes.size)
 }
 
-// Writes milliseconds as seconds, to the nearest tenth.
-pub fn seconds_text(time: Int) -> Text {
-  tenths = (time + 50) / 100
-  "{tenths / 10}.{tenths % 10}"
-}
-
-// Writes milliseconds as a stopwatch would, such as "1:05.3".
-pub fn clock_text(time: Int) -> Text {
-  "{time / 60_000}:{(time / 1000 % 60).zero_pad(2)}.{time / 100 % 10}"
-}
-
 expect Plan { seconds: 100 }.separation_at(50_000)
   == Separation { pitch: 16, tone: 50, position: 66 }
-
-expect [549, 550, 9_950, 72_000].map(seconds_text) == ["0.5", "0.6", "10.0", "72.0"]
-expect [0, 9_999, 65_300].map(clock_text) == ["0:00.0", "0:09.9", "1:05.3"]

@@ -1,11 +1,11 @@
 // The end of a round: the answer, the friend's time, and a chance to hear it all again.
 import ./controls { Choice, PlayButton }
-import ./plan { clock_text }
 import ./player { Course, player }
 import ./puzzle { Puzzle }
 import ./ring { FromTheTop, Ring }
 import ./round { Outcome, Round }
 import ./separation { Cue, concealed, describe }
+import ./tenths { clock_text, whole_tenths }
 import ./weave { Weave }
 
 table Replay | label: Str {
@@ -47,7 +47,7 @@ pub view Result(puzzle: Puzzle, round: Round, outcome: Outcome, children: view()
       if outcome is :solved(_) {
         if not round.misses.is_empty() {
           <p class="muted">
-            "That’s {clock_text(@time)} of listening, and {round.misses.size.with_noun("wrong guess", "wrong guesses")}."
+            "That’s {clock_text(whole_tenths(@time))} of listening, and {round.misses.size.with_noun("wrong guess", "wrong guesses")}."
           </p>
         }
       } else if round.misses.last() is some(miss) {

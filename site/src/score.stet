@@ -1,7 +1,8 @@
-// What each round of a set scores, and what those come to. Scores are in tenths of a second.
-import ./plan { Plan, clock_text, seconds_text }
+// What a round scores, and what the rounds of a set come to.
+import ./plan { Plan }
 import ./puzzle { Puzzle }
 import ./round { Outcome, Round }
+import ./tenths { Tenths, seconds_text, whole_tenths }
 
 pub const give_up_seconds = 30
 
@@ -14,15 +15,15 @@ spec fn due(round: Round, outcome: Outcome, plan: Plan) -> Int {
   (time + 5000 * round.misses.size) / 100
 }
 
-pub fn score_of(round: Round, outcome: Outcome, plan: Plan) -> Int {
-  claim result == due(round, outcome, plan)
+pub fn score_of(round: Round, outcome: Outcome, plan: Plan) -> Tenths {
+  claim Int(result) == due(round, outcome, plan)
 
   time = match outcome {
     :solved(at) => at
     :gave_up(at) => max(at, plan.time_at(100)) + give_up_seconds * 1000
   }
 
-  round.with_penalties(time) / 100
+  whole_tenths(round.with_penalties(time))
 }
 
 // Giving up at once is no way to a good score: it's worse than finding the tune at any point of its
@@ -32,9 +33,9 @@ pub proof fn giving_up_never_pays(round: Round, plan: Plan, gave_up: Size, found
   claim score_of(round, :solved(found), plan) < score_of(round, :gave_up(gave_up), plan)
 }
 
-pub data Line { title: Text, is_found: Bool, wrong_guesses: Int, score: Int }
+pub data Line { title: Text, is_found: Bool, wrong_guesses: Int, score: Tenths }
 
-pub type Scores { pub readonly lines: List<Line>, pub readonly total: Int }
+pub type Scores { pub readonly lines: List<Line>, pub readonly total: Tenths }
   claim @total == @lines.sum(line => line.score)
 
 // Scores the first rounds of a set, all of which have ended.
@@ -46,7 +47,7 @@ pub fn Scores.new(puzzles: [Puzzle], rounds: [Round]) -> Scores {
       and line.title == puzzles[at].title
       and line.is_found == (outcome is :solved(_))
       and line.wrong_guesses == rounds[at].misses.size
-      and line.score == due(rounds[at], outcome, puzzles[at].plan)
+      and Int(line.score) == due(rounds[at], outcome, puzzles[at].plan)
   }
 
   var lines = List<Line>()
@@ -66,10 +67,8 @@ pub fn Scores.new(puzzles: [Puzzle], rounds: [Round]) -> Scores {
 
 pub fn Scores.found(self) -> Int { @lines.count(line => line.is_found) }
 
-pub fn score_text(score: Int) -> Text { clock_text(100 * score) }
-
-pub fn describe_lead(total: Int, to_beat: Int) -> Text {
-  gap = seconds_text(100 * (total - to_beat).abs())
+pub fn describe_lead(total: Tenths, to_beat: Tenths) -> Text {
+  gap = seconds_text(max(total, to_beat) - min(total, to_beat))
   if total < to_beat { return "You’re {gap} seconds ahead." }
   if total > to_beat { "You’re {gap} seconds behind." } else { "It’s a tie." }
 }

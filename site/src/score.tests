@@ -1,5 +1,6 @@
 import ./helpers { tenths_in, three_songs }
 import ./round { Guess }
+import ./tenths { clock_text }
 
 fn after_misses(count: Int) -> Round {
   var round = Round()
@@ -25,17 +26,17 @@ fn given_up(time: Int, misses: Int = 0) -> Round {
 test "each score is cut to a tenth before it's added to the total" {
   scores =
     Scores(three_songs(), [found(12_390, misses: 1), given_up(8000, misses: 1), found(65_490)])
-  expect scores.lines.map(line => score_text(line.score)) == ["0:17.3", "0:55.0", "1:05.4"]
-  expect score_text(scores.total) == "2:17.7" and scores.found() == 2
+  expect scores.lines.map(line => clock_text(line.score)) == ["0:17.3", "0:55.0", "1:05.4"]
+  expect clock_text(scores.total) == "2:17.7" and scores.found() == 2
 }
 
 test "giving up scores the longer of the listening and the reveal, and 30 seconds" {
   (time, score) = each((0, 750), (45_000, 750), (45_099, 750), (45_100, 751), (3_600_000, 36_300))
-  expect Scores(three_songs(), [given_up(time)]).total == score
+  expect Scores(three_songs(), [given_up(time)]).total == Tenths(score)
 }
 
 test "a score's text shows every tenth of it" (score: u32) {
-  expect tenths_in(score_text(score)) == Int(score)
+  expect tenths_in(clock_text(Tenths(score))) == Int(score)
 }
 
 expect Scores(three_songs(), []).total == 0

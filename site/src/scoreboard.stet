@@ -3,7 +3,8 @@ import fields
 import extra/data_table
 import ./controls
 import ./link { link_to }
-import ./score { Scores, describe_lead, score_text }
+import ./tenths { clock_text }
+import ./score { Scores, describe_lead }
 import ./set_link { SetLink }
 
 data Row { number: Int, title: Text, is_found: Text, wrong_guesses: Int, score: Text }
@@ -24,7 +25,7 @@ pub view Scoreboard(link: SetLink, scores: Scores) {
       title: line.title,
       is_found: if line.is_found { "Yes" } else { "No" },
       wrong_guesses: line.wrong_guesses,
-      score: score_text(line.score),
+      score: clock_text(line.score),
     }
   })
 
@@ -33,7 +34,7 @@ pub view Scoreboard(link: SetLink, scores: Scores) {
   fn copy_result() {
     code = SetLink { ..link, to_beat: scores.total }.code()
     controls.copy_text(
-      "I found {scores.found()} of {scores.lines.size} hidden tunes, and scored {score_text(scores.total)}. Can you beat it? {link_to(code)}"
+      "I found {scores.found()} of {scores.lines.size} hidden tunes, and scored {clock_text(scores.total)}. Can you beat it? {link_to(code)}"
     )
   }
 
@@ -42,7 +43,7 @@ pub view Scoreboard(link: SetLink, scores: Scores) {
     <data_table.Table table={@table} label="Scoreboard" cards={false}/>
     <div class="row spread total">
       <h3>"Total"</h3>
-      <p class="clock">{score_text(scores.total)}</p>
+      <p class="clock">{clock_text(scores.total)}</p>
     </div>
     <div class="row">
       if link.to_beat is some(score) { <p class="lead">{describe_lead(scores.total, score)}</p> }

@@ -7,9 +7,10 @@ import ./puzzle { Puzzle }
 import ./result { Result }
 import ./round { Round }
 import ./saved_progress { saved_progress }
-import ./score { Scores, give_up_seconds, score_of, score_text }
+import ./score { Scores, give_up_seconds, score_of }
 import ./scoreboard { Scoreboard }
 import ./set_link { SetLink }
+import ./tenths { clock_text }
 
 pub view SetChallenge(link: SetLink) {
   live saved = saved_progress(link)
@@ -59,9 +60,9 @@ pub view SetChallenge(link: SetLink) {
       }
     </p>
     if not @is_over {
-      <p>"Earlier rounds " <b>{score_text(@scores.total)}</b></p>
+      <p>"Earlier rounds " <b>{clock_text(@scores.total)}</b></p>
     }
-    if link.to_beat is some(score) { <p>"Score to beat " <b>{score_text(score)}</b></p> }
+    if link.to_beat is some(score) { <p>"Score to beat " <b>{clock_text(score)}</b></p> }
     <button class="ghost small" on.click={ask_to_start_over()}>"Start over"</button>
   </div>
   if @saved.has_failed {
@@ -96,7 +97,7 @@ view SetRound(
   if round.outcome is some(outcome) {
     <Result puzzle={puzzle} round={round} outcome={outcome} on.accept={on.move(:count_as_right)}>
       <div class="row">
-        <p class="clock">{score_text(score_of(round, outcome, puzzle.plan))}</p>
+        <p class="clock">{clock_text(score_of(round, outcome, puzzle.plan))}</p>
         <button class="primary end" on.click={on.move(:go_on)}>
           if is_last { "See my score" } else { "Next tune" }
         </button>

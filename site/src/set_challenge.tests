@@ -6,6 +6,7 @@ import ./helpers {
 import ./mix { Sound }
 import ./roll { Scroller }
 import ./scrolling { PageWatcher }
+import ./set_link { ScoreToBeat }
 import ./speaker { Speaker }
 
 with test_tabs, Speaker = FakeSpeaker {}, Scroller = FakeScroller {}, PageWatcher = StillPage {}
@@ -64,7 +65,7 @@ test "a set is played a round at a time, and its total is the sum of the scores 
   expect (link else "").ends_with(set_address(to_beat: 1377))
 
   for (to_beat, lead) in [(907, "You’re 47.0 seconds behind."), (1377, "It’s a tie.")] {
-    other = open_tab(set_address(to_beat: to_beat))
+    other = open_tab(set_address(to_beat: ScoreToBeat(to_beat)))
     expect board_in(other) == board_in(tab) and other.texts(css(".lead")) == [lead]
   }
 }

@@ -3,14 +3,17 @@ import codec
 import sha256
 import ./puzzle { Puzzle, ends_as_base64, is_code_of }
 import ./seal { is_changed_at, is_cut, sealed, unsealed }
+import ./tenths { Tenths }
 import ./tune_set { fewest_tunes, most_tunes }
 
-// `to_beat` is a friend's total, in tenths of a second.
-pub data SetLink { puzzles: List<Puzzle>, to_beat: Size? = none }
+// A friend's total, as a link can carry it. It has the range of a Size.
+pub type ScoreToBeat = Tenths where 0 <= it <= Tenths(1 << 56)
+
+pub data SetLink { puzzles: List<Puzzle>, to_beat: ScoreToBeat? = none }
   where fewest_tunes <= puzzles.size <= most_tunes
 
 // Returns none if there are too few puzzles or too many.
-pub fn SetLink.of(puzzles: [Puzzle], to_beat: Size? = none) -> SetLink? {
+pub fn SetLink.of(puzzles: [Puzzle], to_beat: ScoreToBeat? = none) -> SetLink? {
   claim (result is none) == (puzzles.size < 2 or puzzles.size > 10)
   claim if result is some(link) { link.puzzles == puzzles and link.to_beat == to_beat }
 
@@ -64,8 +67,8 @@ fn SetLink.body(self) -> Text {
   body
 }
 
-fn score_part(to_beat: Size?) -> Text {
-  if to_beat is some(score) { "{score}" } else { "new" }
+fn score_part(to_beat: ScoreToBeat?) -> Text {
+  if to_beat is some(score) { "{Int(score)}" } else { "new" }
 }
 
 // Returns none if the code is damaged, or isn't a set's.
@@ -94,7 +97,7 @@ fn read_parts(parts: [Str]) -> SetLink? {
   score = try parts.first()
   var puzzles = List<Puzzle>()
   for part in parts[1..] { puzzles.push(try Puzzle.from_code(part)) }
-  to_beat = if score == "new" { none } else { try Size.of(try score.to_int()) }
+  to_beat = if score == "new" { none } else { try ScoreToBeat.of(try score.to_int()) }
   SetLink.of(puzzles, to_beat: to_beat)
 }
 

@@ -6,7 +6,7 @@ fn is_refused(code: Str) -> Bool {
   SetLink.from_code(code) is none and Puzzle.from_code(code) is none
 }
 
-test "a set comes back from its code" (first: Puzzle, others: List<Puzzle>, to_beat: Size?) {
+test "a set comes back from its code" (first: Puzzle, others: List<Puzzle>, to_beat: ScoreToBeat?) {
   link = SetLink { puzzles: [first] + others[..min(others.size, 8)] + [first], to_beat }
   expect SetLink.from_code(link.code()) == link and Puzzle.from_code(link.code()) is none
 }
@@ -50,4 +50,10 @@ test "a well sealed code is refused if it has too few tunes, too many, or a scor
   for body in ["", "new{tune}", ten + tune, ten + ".", "-1{tune}{tune}", "x{tune}{tune}"] {
     expect is_refused(sealed(body))
   }
+}
+
+test "the largest score to beat is the one that links have always allowed" {
+  tunes = ".{three_songs()[0].code()}".repeat(2)
+  expect not is_refused(sealed("72057594037927936{tunes}"))
+  expect is_refused(sealed("72057594037927937{tunes}"))
 }
