@@ -17,6 +17,9 @@ import unittest
 SECONDS_FOR_A_TEST = 240
 SECONDS_TO_APPEAR = 60
 
+# A link has all that the player makes: the tune, its name, its decoys and its reveal.
+LINK = "document.querySelector('a.button')?.hash"
+
 # Keeps the page from hearing that a database has opened, until `releaseDatabases` is called.
 HOLD_DATABASES = """{
     const released = new Promise(done => (window.releaseDatabases = done))
@@ -86,6 +89,12 @@ class PageTest(unittest.TestCase):
         self._stop_chromium()
         self._start_chromium()
         self._open_tab()
+
+    def kill_soon_and_restart(self):
+        """First gives the page two seconds, after which any change should outlast a crash."""
+        time.sleep(2)
+        self.evaluate(FINISH_WRITES)
+        self.kill_and_restart()
 
     def open_window(self):
         """Goes to a new window, which has its own process. Returns the old one, for `switch_to`."""
@@ -185,6 +194,12 @@ class PageTest(unittest.TestCase):
     def settle(self):
         """Waits until the page has drawn what has changed."""
         self.evaluate("new Promise(done => requestAnimationFrame(() => setTimeout(done)))")
+
+    def resize(self, width, height, pixel_ratio=1, mobile=False):
+        self.send(
+            "Emulation.setDeviceMetricsOverride",
+            width=width, height=height, deviceScaleFactor=pixel_ratio, mobile=mobile,
+        )
 
     def open(self, fragment=""):
         self.send("Page.navigate", url=f"http://127.0.0.1:{self._server.server_port}/{fragment}")

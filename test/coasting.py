@@ -39,10 +39,7 @@ class CoastingTest(PageTest):
 
     def start_afresh(self, width, height):
         self.size = (width, height)
-        self.send(
-            "Emulation.setDeviceMetricsOverride",
-            width=width, height=height, deviceScaleFactor=1, mobile=True,
-        )
+        self.resize(width, height, mobile=True)
         self.click("Start afresh")
         self.wait_for("!document.querySelector('.note')")
         self.evaluate("sounds = 0")

@@ -12,10 +12,7 @@ class CopyingTest(PageTest):
     first_script = "delete Navigator.prototype.clipboard; document.execCommand = () => false"
 
     def copy_link(self, tab, width, height):
-        self.send(
-            "Emulation.setDeviceMetricsOverride",
-            width=width, height=height, deviceScaleFactor=1, mobile=False,
-        )
+        self.resize(width, height)
         self.click(tab, "Copy the link")
         self.wait_for(NOTICE)
         link = self.evaluate("document.querySelector('a.button').href")

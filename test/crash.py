@@ -1,13 +1,9 @@
 #!/usr/bin/env -S python3 -B
 """Kills the browser just after the player has made something, and looks for it again."""
 
-import time
 import unittest
 
-from chromium import FINISH_WRITES, PageTest
-
-# A link has all that the player makes: the tune, its name, its decoys and its reveal.
-LINK = "document.querySelector('a.button')?.hash"
+from chromium import LINK, PageTest
 
 
 class CrashTest(PageTest):
@@ -18,10 +14,8 @@ class CrashTest(PageTest):
         self.click("C4", "Longer", "Challenge a friend", "Tone")
         link = self.evaluate(LINK)
         self.assertTrue(link)
-        time.sleep(2)
-        self.evaluate(FINISH_WRITES)
 
-        self.kill_and_restart()
+        self.kill_soon_and_restart()
         self.open()
         self.click("Challenge a friend")
         self.wait_for(f"{LINK} == '{link}'")
@@ -39,10 +33,8 @@ class CrashTest(PageTest):
     def test_a_song_that_is_pressed_before_the_work_is_recovered_opens_and_shelves_it(self):
         self.open()
         self.click("Write a tune", "C4")
-        time.sleep(2)
-        self.evaluate(FINISH_WRITES)
 
-        self.kill_and_restart()
+        self.kill_soon_and_restart()
         self.open_with_slow_disk()
         self.click("Write a tune", "Ode to Joy")
         self.release_disk()

@@ -49,10 +49,7 @@ class PianoTest(PageTest):
     def assert_still(self, width, height, piano_at):
         """`piano_at` is where in the window the piano is scrolled to."""
         with self.subTest(width=width, height=height, piano_at=piano_at):
-            self.send(
-                "Emulation.setDeviceMetricsOverride",
-                width=width, height=height, deviceScaleFactor=2.625, mobile=width < 800,
-            )
+            self.resize(width, height, pixel_ratio=2.625, mobile=width < 800)
             self.evaluate(f"document.querySelector('.piano').scrollIntoView({{ block: '{piano_at}' }})")
             self.settle()
             self.assertEqual(self.evaluate(f"({MOVES})({EDITS})"), [])

@@ -140,10 +140,7 @@ class RingTest(PageTest):
         sizes = [(320, 640), (360, 740), (1280, 719), (1280, 720), (1280, 800), (1920, 1080)]
         for width, height in sizes:
             with self.subTest(width=width, height=height):
-                self.send(
-                    "Emulation.setDeviceMetricsOverride",
-                    width=width, height=height, deviceScaleFactor=1, mobile=False,
-                )
+                self.resize(width, height)
                 self.assertEqual(self.evaluate(UNDER_THE_BUTTON), [])
                 ring, big, small = map(self.box, [".ring > svg", ".buzzer", ".from-the-top button"])
                 self.assertAlmostEqual(middle(big), middle(ring), delta=1)

@@ -2,10 +2,9 @@
 """Tries sets in real time: the largest, two windows at once, a killed browser and no storage."""
 
 import json
-import time
 import unittest
 
-from chromium import FINISH_WRITES, REFUSE_STORAGE, PageTest
+from chromium import LINK, REFUSE_STORAGE, PageTest
 
 # A machine with no sound device has an audio clock that stands still.
 RUNNING_CLOCK = """
@@ -15,7 +14,6 @@ RUNNING_CLOCK = """
 """
 
 CLOCK = "document.querySelector('.clock').textContent"
-LINK = "document.querySelector('a.button')?.hash"
 SONGS = ["Frère Jacques", "Ode to Joy"]
 
 
@@ -47,14 +45,9 @@ class SetTest(PageTest):
 
 
 class SavingTest(SetTest):
-    def kill_soon(self):
-        time.sleep(2)
-        self.evaluate(FINISH_WRITES)
-        self.kill_and_restart()
-
     def test_the_set_outlasts_a_killed_browser_and_a_tune_that_is_added_before_it_is_back(self):
         self.add_songs()
-        self.kill_soon()
+        self.kill_soon_and_restart()
         self.open_with_slow_disk()
         self.click("Write a tune")
         self.rename("Mine")
@@ -71,13 +64,13 @@ class SavingTest(SetTest):
         self.click("I know it!")
         self.guess("Yankee Doodle")
         clock = self.evaluate(CLOCK)
-        self.kill_soon()
+        self.kill_soon_and_restart()
         self.open(link)
         self.wait_for(f"{texts('.place')}[0] == 'Tune 2 of 2' && {CLOCK} == '{clock}'")
 
     def test_playing_before_a_crash_is_recovered_from_loses_none_of_the_friends_own_work(self):
         link = self.add_songs()
-        self.kill_soon()
+        self.kill_soon_and_restart()
         self.open_with_slow_disk(link)
         self.click("Start")
         self.wait_for(f"{CLOCK} >= '0:01.0'")
